@@ -1,9 +1,12 @@
 // Who is calling, and which tables they may change.
+import error
 import json { Json }
 import keys
 import sql { Row }
 import server/auth
+import server/db { Tx }
 import server/http
+import server/row
 import server/tables
 
 // ## Callers
@@ -44,10 +47,44 @@ fn find_token_owner(take hash: [u8; 32]) -> auth.LookupResult<Badge> {
 
 fn account_of(badge: Badge) -> Text { "{badge.staff_id}" }
 
+// ## Turns
+// Changes happen one at a time, across all copies of the server. Each begins by locking the desk's
+// only row, so what it reads afterward stays true until it commits.
+
+// Holds the desk for the rest of a transaction. Each turn's `now` is later than the one before,
+// even if a clock is set back, so records sort in the order in which they were made.
+pub check Turn { pub readonly staff_id: Int, pub readonly now: Moment }
+pub check DirectorTurn { pub readonly turn: Turn }
+
+type Desk {}
+Desk is tables.Shared { name = "desk" }
+
+pub fn take_turn(edit tx: Tx, badge: Badge) -> Turn {
+  now = row.required(tx.execute_one<Moment>("""
+    update {Desk.rows()}
+    set last_turn_at = greatest({Clock.now()}, last_turn_at + interval '1 microsecond')
+    where id = 1 returning last_turn_at
+    """))
+
+  // The token may have been revoked since the request signed in.
+  version = tx.one<Int>("select token_version from {Staff.rows()} where id = {badge.staff_id}")
+  if version != some(badge.token_version) { fail error.new(401, code: "token_revoked") }
+
+  Turn { staff_id: badge.staff_id, now }
+}
+
+pub fn take_director_turn(edit tx: Tx, director: Director) -> DirectorTurn {
+  DirectorTurn { turn: take_turn(edit tx, director.id) }
+}
+
 // ## Tables
-// The lines are private, so a statement has to take each table from a function here.
+// The lines are private, so a statement has to take each table from a function here. Any code may
+// read one, but only a turn gives out rows that can be written.
+
+pub type Writable<T> = sql.Writable<T, sql.Everyone>
 
 pub type Staff {}
 Staff is tables.Shared { name = "staff" }
 
 pub fn staff() -> sql.Rows<Staff> { Staff.rows().read_only() }
+pub fn DirectorTurn.staff(self) -> Writable<Staff> { Staff.rows() }

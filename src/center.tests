@@ -1,5 +1,6 @@
 // Helpers for the tests that run the real server beside an empty database, on a simulated network
 // and clock. The clock starts on 2027-03-01, just after 09:00 UTC.
+import json
 import keys { FakeKeys }
 import server/db { Schema }
 import server/scenarios { TestClient, as_user }
@@ -21,3 +22,14 @@ pub fn with_token(name: Str, token: Str) -> TestClient {
 }
 
 pub fn director() -> TestClient { with_token("director", director_token) }
+
+pub data Teacher { id: Int, client: TestClient }
+
+pub fn add_teacher(name: Str) -> Teacher {
+  body = json.object().put("name", name).put("role", "teacher").finish()
+  id = director().post("/staff", body).int_at("id")
+  Teacher {
+    id,
+    client: with_token(name, director().post("/staff/{id}/token", "").text_at("token")),
+  }
+}

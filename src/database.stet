@@ -21,5 +21,12 @@ pub Migrations is db.Schema {
         insert into staff (name, role) values ('Director', 'director')
         """,
     ),
+    db.step(
+      "create_desk",
+      """
+        create table desk (id bigint primary key check (id = 1), last_turn_at timestamptz not null);
+        insert into desk values (1, 'epoch')
+        """,
+    ),
   ]
 }

@@ -1,15 +1,70 @@
-// The routes for teachers and directors.
+// The routes for teachers and directors, and their tokens.
 import error
 import json { Json }
 import sql { Row }
-import server/db
+import server/auth
+import server/db { Page, Tx }
+import server/http { Created }
+import server/row
 import server/verbs { Verbs }
-import ./access { AnyStaff, Role }
+import ./access { AnyStaff, Director, Role }
+import ./forms { Added, Name, Named, Paging }
 
-pub fn add_routes(edit router: access.Router) { router.read("GET /me", show_me) }
+pub fn add_routes(edit router: access.Router) {
+  router.read("GET /me", show_me)
+  router.read("GET /staff", list_staff)
+  router.change("POST /staff", add_member)
+  router.change("PATCH /staff/:id", rename_member)
+
+  // A token is never stored, so a retry can't be sent the same one. It gets a new one.
+  router.change("POST /staff/:id/token", replace_token, key: :ignored)
+  router.change("DELETE /staff/:id/token", revoke_token)
+}
 
 data Member is Json, Row { id: Int, name: Text, role: Role }
 
 fn show_me(caller: AnyStaff) -> Member {
   error.found(db.find<Member>(access.staff(), caller.id.staff_id))
+}
+
+fn list_staff(_: AnyStaff, paging: Paging) -> Page<Member> {
+  db.page<Member>(access.staff(), "id", paging.page())
+}
+
+data NewMember is Json { name: Name, role: Role }
+
+fn add_member(director: Director, edit tx: Tx, new: NewMember) -> Created<Added> {
+  turn = access.take_director_turn(edit tx, director)
+  Created(
+    row.required(
+      tx.execute_one<Added>(
+        "insert into {turn.staff()} (name, role) values ({new.name}, {new.role}) returning id"
+      )
+    )
+  )
+}
+
+fn rename_member(director: Director, edit tx: Tx, id: Int, new: Named) {
+  turn = access.take_director_turn(edit tx, director)
+  tx.must_change("update {turn.staff()} set name = {new.name} where id = {id}")
+}
+
+fn replace_token(director: Director, edit tx: Tx, id: Int) -> http.Response {
+  token = auth.new_token()
+  set_token(edit tx, director, id, token.hash)
+  http.json_with_token(201, "token", token)
+}
+
+fn revoke_token(director: Director, edit tx: Tx, id: Int) { set_token(edit tx, director, id, none) }
+
+fn set_token(edit tx: Tx, director: Director, id: Int, hash: [u8; 32]?) {
+  turn = access.take_director_turn(edit tx, director)
+  if id == access.first_director_id {
+    fail error.conflict("This director's token is a setting of the server.", code: "fixed_token")
+  }
+
+  tx.must_change("""
+    update {turn.staff()} set token_hash = {hash}, token_version = token_version + 1
+    where id = {id}
+    """)
 }

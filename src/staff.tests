@@ -1,6 +1,7 @@
 import keys
-import server/scenarios { anonymous }
-import ./center { director, with_server, with_token }
+import tasks
+import server/scenarios { anonymous, wait }
+import ./center { add_teacher, director, with_server, with_token }
 
 with scenarios
 with Keys, keys.KeyChecks = center.fake_keys()
@@ -10,5 +11,52 @@ test "the first director signs in with the token in the settings, and a stranger
     expect director().get("/me").body == `{"id":1,"name":"Director","role":"director"}`
     expect anonymous().get("/me").status() == 401
     expect with_token("guesser", "a token that nobody was given").get("/me").status() == 401
+  })
+}
+
+test "only a director hands out tokens, and a replaced or revoked one stops working" {
+  with_server(() => {
+    ann = add_teacher("Ann")
+    expect ann.client.get("/me").text_at("role") == "teacher"
+    expect ann.client.post("/staff/{ann.id}/token", "").status() == 403
+
+    again = with_token("Ann", director().post("/staff/{ann.id}/token", "").text_at("token"))
+    expect ann.client.get("/me").status() == 401 and again.get("/me").status() == 200
+
+    expect director().delete("/staff/{ann.id}/token").status() == 204
+    expect again.get("/me").status() == 401
+
+    expect director().post("/staff/99/token", "").status() == 404
+    expect director().delete("/staff/1/token").text_at("code") == "fixed_token"
+  })
+}
+
+test "a change that's on its way when its token is revoked isn't saved" {
+  // After a long wait, the library checks the sign-in again by itself, and drops the request.
+  (delay, refusal) = each((1s, 401), (10s, 503))
+  with_server(() => {
+    id = director().post("/staff", `{"name":"Deputy","role":"director"}`).int_at("id")
+    deputy = with_token("Deputy", director().post("/staff/{id}/token", "").text_at("token"))
+    statuses = tasks.map_index(2, i => {
+      if i == 0 {
+        return deputy.with_slow_body(delay).patch("/staff/1", `{"name":"Gone"}`).status()
+      }
+
+      wait(delay / 2)
+      director().delete("/staff/{id}/token").status()
+    })
+
+    expect statuses == [refusal, 204]
+    expect director().get("/me").text_at("name") == "Director"
+  })
+}
+
+test "a name can be mended, but can't be blank or hold a NUL" {
+  with_server(() => {
+    ann = add_teacher("Anm")
+    expect director().patch("/staff/{ann.id}", `{"name":"Ann"}`).status() == 204
+    expect director().patch("/staff/{ann.id}", `{"name":" "}`).status() == 400
+    expect director().patch("/staff/{ann.id}", `{"name":"A\u0000"}`).status() == 400
+    expect ann.client.get("/staff").text_at("items.1.name") == "Ann"
   })
 }
