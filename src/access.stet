@@ -77,6 +77,11 @@ pub fn take_director_turn(edit tx: Tx, director: Director) -> DirectorTurn {
   DirectorTurn { turn: take_turn(edit tx, director.id) }
 }
 
+// The present, for a query. No record that the query can see is later than this.
+pub fn now(edit tx: Tx) -> Moment {
+  max(Clock.now(), row.required(tx.one<Moment>("select last_turn_at from {Desk.rows()}")))
+}
+
 // ## Tables
 // The lines are private, so a statement has to take each table from a function here. Any code may
 // read one, but only a turn gives out rows that can be written.
@@ -88,3 +93,9 @@ Staff is tables.Shared { name = "staff" }
 
 pub fn staff() -> sql.Rows<Staff> { Staff.rows().read_only() }
 pub fn DirectorTurn.staff(self) -> Writable<Staff> { Staff.rows() }
+
+pub type RatioBands {}
+RatioBands is tables.Shared { name = "ratio_band" }
+
+pub fn ratio_bands() -> sql.Rows<RatioBands> { RatioBands.rows().read_only() }
+pub fn DirectorTurn.ratio_bands(self) -> Writable<RatioBands> { RatioBands.rows() }

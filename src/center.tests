@@ -3,7 +3,7 @@
 import json
 import keys { FakeKeys }
 import server/db { Schema }
-import server/scenarios { TestClient, as_user }
+import server/scenarios { Reply, TestClient, as_user }
 import server/test_db
 import ./database
 import ./main
@@ -32,4 +32,11 @@ pub fn add_teacher(name: Str) -> Teacher {
     id,
     client: with_token(name, director().post("/staff/{id}/token", "").text_at("token")),
   }
+}
+
+// Each pair is an age in months, and the most children for one adult.
+pub fn set_ratios(bands: [(Int, Int)]) -> Reply {
+  rows =
+    bands.map(((months, limit)) => "\{\"from_months\":{months},\"children_per_adult\":{limit}}")
+  director().put("/ratios", "\{\"bands\":[{rows.join(",")}]}")
 }

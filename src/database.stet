@@ -1,5 +1,6 @@
 // The tables, and the rules that the database itself keeps.
 import server/db
+import server/db_rules
 import server/idempotency_sql
 
 pub type Migrations {}
@@ -28,5 +29,18 @@ pub Migrations is db.Schema {
         insert into desk values (1, 'epoch')
         """,
     ),
+    db.step(
+      "create_ratio_band",
+      """
+        create table ratio_band (
+          since timestamptz not null,
+          set_by bigint not null references staff,
+          from_months bigint not null check (from_months >= 0),
+          children_per_adult bigint not null check (children_per_adult >= 1),
+          primary key (since, from_months))
+        """,
+    ),
+    db_rules.on_update("ratio_band_is_final", "ratio_band", "false"),
+    db_rules.on_delete("ratio_band_is_kept", "ratio_band", "false"),
   ]
 }

@@ -10,10 +10,12 @@ import server/db { Db }
 import server/http
 import ./access { Role }
 import ./database
+import ./ratio_tables
 import ./staff
 
 fn add_routes(edit router: access.Router) {
   staff.add_routes(edit router)
+  ratio_tables.add_routes(edit router)
   router.health("/healthz", () => true)
 }
 

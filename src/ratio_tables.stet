@@ -1,0 +1,45 @@
+// The director's ratio tables. Each applies from when it's set until the next one is, and all are
+// kept, so that a past moment is judged by the table of its day.
+import error
+import json { Json }
+import sql { Row }
+import server/db { Tx }
+import server/verbs { Verbs }
+import ./access { AnyStaff, Director }
+import ./ratios { Band, Ratios }
+
+pub fn add_routes(edit router: access.Router) {
+  router.query("GET /ratios", show_table)
+  router.change("PUT /ratios", set_table)
+}
+
+// Before the first table is set, there are no bands.
+pub fn in_force(edit tx: Tx, at: Moment) -> Ratios {
+  bands = tx.all<Band>("""
+    select from_months, children_per_adult from {access.ratio_bands()}
+    where since = (select max(since) from {access.ratio_bands()} where since <= {at})
+    order by from_months
+    """)
+  Ratios.of(bands) else panic("only a table that's in order is saved")
+}
+
+data Table is Json { bands: List<Band> }
+
+fn show_table(_: AnyStaff, edit tx: Tx) -> Table {
+  now = access.now(edit tx)
+  Table { bands: in_force(edit tx, now).bands }
+}
+
+data BandRow is Row { since: Moment, set_by: Int, band: Band }
+
+fn set_table(director: Director, edit tx: Tx, new: Table) {
+  error.check(not new.bands.is_empty(), "The table needs a band.", code: "bad_table")
+  ratios = Ratios.of(new.bands.sorted_by(band => band.from_months)) else fail error.bad_request(
+    "Each band needs an age of its own, and can't be stricter than a younger band.",
+    code: "bad_table",
+  )
+
+  office = access.take_director_turn(edit tx, director)
+  (since, set_by) = (office.turn.now, office.turn.staff_id)
+  _ = tx.insert_all(office.ratio_bands(), ratios.bands.map(band => BandRow { since, set_by, band }))
+}
