@@ -99,3 +99,15 @@ RatioBands is tables.Shared { name = "ratio_band" }
 
 pub fn ratio_bands() -> sql.Rows<RatioBands> { RatioBands.rows().read_only() }
 pub fn DirectorTurn.ratio_bands(self) -> Writable<RatioBands> { RatioBands.rows() }
+
+pub type Rooms {}
+Rooms is tables.Shared { name = "room" }
+
+pub fn rooms() -> sql.Rows<Rooms> { Rooms.rows().read_only() }
+pub fn DirectorTurn.rooms(self) -> Writable<Rooms> { Rooms.rows() }
+
+pub type Children {}
+Children is tables.Shared { name = "child" }
+
+pub fn children() -> sql.Rows<Children> { Children.rows().read_only() }
+pub fn DirectorTurn.children(self) -> Writable<Children> { Children.rows() }

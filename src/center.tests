@@ -1,5 +1,5 @@
 // Helpers for the tests that run the real server beside an empty database, on a simulated network
-// and clock. The clock starts on 2027-03-01, just after 09:00 UTC.
+// and clock. The clock starts on 2027-03-01, just after 09:00 UTC, which is 03:00 at the center.
 import json
 import keys { FakeKeys }
 import server/db { Schema }
@@ -15,7 +15,9 @@ pub fn fake_keys() -> FakeKeys {
   FakeKeys.with_keys([("DATABASE_URL", "".bytes), ("DIRECTOR_TOKEN", director_token.bytes)])
 }
 
-pub fn with_server(scene: fn()) { test_db.run(main.main, database.Migrations.steps, scene) }
+pub fn with_server(scene: fn()) {
+  test_db.run(main.main, database.Migrations.steps, settings: ["TIME_ZONE=America/Chicago"], scene)
+}
 
 pub fn with_token(name: Str, token: Str) -> TestClient {
   as_user(name).with_header("authorization", "Bearer {token}")
@@ -39,4 +41,13 @@ pub fn set_ratios(bands: [(Int, Int)]) -> Reply {
   rows =
     bands.map(((months, limit)) => "\{\"from_months\":{months},\"children_per_adult\":{limit}}")
   director().put("/ratios", "\{\"bands\":[{rows.join(",")}]}")
+}
+
+pub fn add_room(name: Str) -> Int {
+  director().post("/rooms", json.object().put("name", name).finish()).int_at("id")
+}
+
+pub fn add_child(name: Str, born_on: Str) -> Int {
+  body = json.object().put("name", name).put("born_on", born_on).finish()
+  director().post("/children", body).int_at("id")
 }

@@ -42,5 +42,12 @@ pub Migrations is db.Schema {
     ),
     db_rules.on_update("ratio_band_is_final", "ratio_band", "false"),
     db_rules.on_delete("ratio_band_is_kept", "ratio_band", "false"),
+    db.step(
+      "create_room_and_child",
+      """
+        create table room (id bigserial primary key, name text not null unique);
+        create table child (id bigserial primary key, name text not null, born_on date not null)
+        """,
+    ),
   ]
 }

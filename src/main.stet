@@ -9,13 +9,18 @@ import server/config
 import server/db { Db }
 import server/http
 import ./access { Role }
+import ./calendar
 import ./database
 import ./ratio_tables
+import ./rooms
+import ./children
 import ./staff
 
 fn add_routes(edit router: access.Router) {
   staff.add_routes(edit router)
   ratio_tables.add_routes(edit router)
+  rooms.add_routes(edit router)
+  children.add_routes(edit router)
   router.health("/healthz", () => true)
 }
 
@@ -29,6 +34,7 @@ pub fn main() {
     fail config.invalid("DIRECTOR_TOKEN", "it's under 16 bytes, so it could be guessed")
   }
 
+  center_zone = calendar.zone_from_settings()
   http_config = http.Config { max_body: 65_536, staff_role: Int(Role.director) }
 
   // Check the settings first, since a migration can't be undone.
@@ -39,7 +45,7 @@ pub fn main() {
   opened.migrate<database.Migrations>()
 
   cores.each(config.core_count(port), _ => {
-    with Db = opened {
+    with Db = opened, settings.Given = settings.give(center_zone) {
       http.serve(
         host,
         port,

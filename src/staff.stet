@@ -34,19 +34,19 @@ fn list_staff(_: AnyStaff, paging: Paging) -> Page<Member> {
 data NewMember is Json { name: Name, role: Role }
 
 fn add_member(director: Director, edit tx: Tx, new: NewMember) -> Created<Added> {
-  turn = access.take_director_turn(edit tx, director)
+  office = access.take_director_turn(edit tx, director)
   Created(
     row.required(
       tx.execute_one<Added>(
-        "insert into {turn.staff()} (name, role) values ({new.name}, {new.role}) returning id"
+        "insert into {office.staff()} (name, role) values ({new.name}, {new.role}) returning id"
       )
     )
   )
 }
 
 fn rename_member(director: Director, edit tx: Tx, id: Int, new: Named) {
-  turn = access.take_director_turn(edit tx, director)
-  tx.must_change("update {turn.staff()} set name = {new.name} where id = {id}")
+  office = access.take_director_turn(edit tx, director)
+  tx.must_change("update {office.staff()} set name = {new.name} where id = {id}")
 }
 
 fn replace_token(director: Director, edit tx: Tx, id: Int) -> http.Response {
@@ -58,13 +58,13 @@ fn replace_token(director: Director, edit tx: Tx, id: Int) -> http.Response {
 fn revoke_token(director: Director, edit tx: Tx, id: Int) { set_token(edit tx, director, id, none) }
 
 fn set_token(edit tx: Tx, director: Director, id: Int, hash: [u8; 32]?) {
-  turn = access.take_director_turn(edit tx, director)
+  office = access.take_director_turn(edit tx, director)
   if id == access.first_director_id {
     fail error.conflict("This director's token is a setting of the server.", code: "fixed_token")
   }
 
   tx.must_change("""
-    update {turn.staff()} set token_hash = {hash}, token_version = token_version + 1
+    update {office.staff()} set token_hash = {hash}, token_version = token_version + 1
     where id = {id}
     """)
 }

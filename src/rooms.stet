@@ -1,0 +1,36 @@
+// The routes for rooms.
+import json { Json }
+import sql { Row }
+import server/db { Page, Tx }
+import server/http { Created }
+import server/row
+import server/verbs { Verbs }
+import ./access { AnyStaff, Director }
+import ./forms { Added, Named, Paging }
+
+pub fn add_routes(edit router: access.Router) {
+  router.read("GET /rooms", list_rooms)
+  router.change("POST /rooms", create_room)
+  router.change("PATCH /rooms/:id", rename_room)
+}
+
+data Room is Json, Row { id: Int, name: Text }
+
+fn list_rooms(_: AnyStaff, paging: Paging) -> Page<Room> {
+  db.page<Room>(access.rooms(), "id", paging.page())
+}
+
+// A name that's taken gets 409, from the unique key.
+fn create_room(director: Director, edit tx: Tx, new: Named) -> Created<Added> {
+  office = access.take_director_turn(edit tx, director)
+  Created(
+    row.required(
+      tx.execute_one<Added>("insert into {office.rooms()} (name) values ({new.name}) returning id")
+    )
+  )
+}
+
+fn rename_room(director: Director, edit tx: Tx, id: Int, new: Named) {
+  office = access.take_director_turn(edit tx, director)
+  tx.must_change("update {office.rooms()} set name = {new.name} where id = {id}")
+}
