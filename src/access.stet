@@ -111,3 +111,19 @@ Children is tables.Shared { name = "child" }
 
 pub fn children() -> sql.Rows<Children> { Children.rows().read_only() }
 pub fn DirectorTurn.children(self) -> Writable<Children> { Children.rows() }
+
+pub type Guardians {}
+Guardians is tables.Shared { name = "guardian" }
+
+pub fn guardians() -> sql.Rows<Guardians> { Guardians.rows().read_only() }
+pub fn DirectorTurn.guardians(self) -> Writable<Guardians> { Guardians.rows() }
+
+pub type Permits {}
+
+Permits is tables.Shared {
+  name = "permit"
+  fixed = ["child_id", "guardian_id", "granted_at", "granted_by"]
+}
+
+pub fn permits() -> sql.Rows<Permits> { Permits.rows().read_only() }
+pub fn DirectorTurn.permits(self) -> Writable<Permits> { Permits.rows() }

@@ -51,3 +51,9 @@ pub fn add_child(name: Str, born_on: Str) -> Int {
   body = json.object().put("name", name).put("born_on", born_on).finish()
   director().post("/children", body).int_at("id")
 }
+
+pub fn add_guardian(name: Str, child_id: Int) -> Int {
+  id = director().post("/guardians", json.object().put("name", name).finish()).int_at("id")
+  expect director().put("/children/{child_id}/guardians/{id}", "").status() == 204
+  id
+}

@@ -19,6 +19,10 @@ pub fn add_routes(edit router: access.Router) {
 
 pub data Child is Json, Row { id: Int, name: Text, born_on: Date }
 
+pub fn find(edit tx: Tx, id: Int) -> Child {
+  tx.find<Child>(access.children(), id) else fail error.not_found("There's no child {id}.")
+}
+
 fn list_children(_: AnyStaff, paging: Paging) -> Page<Child> {
   db.page<Child>(access.children(), "id", paging.page())
 }

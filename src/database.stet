@@ -49,5 +49,23 @@ pub Migrations is db.Schema {
         create table child (id bigserial primary key, name text not null, born_on date not null)
         """,
     ),
+    // A permit authorizes a guardian to pick up a child.
+    db.step(
+      "create_guardian_and_permit",
+      """
+        create table guardian (id bigserial primary key, name text not null);
+        create table permit (
+          id bigserial primary key,
+          child_id bigint not null references child,
+          guardian_id bigint not null references guardian,
+          granted_at timestamptz not null,
+          granted_by bigint not null references staff,
+          revoked_at timestamptz check (revoked_at > granted_at),
+          revoked_by bigint references staff,
+          check ((revoked_at is null) = (revoked_by is null)));
+        create index permit_by_child on permit (child_id, guardian_id);
+        create unique index one_open_permit on permit (child_id, guardian_id) where revoked_at is null
+        """,
+    ),
   ]
 }

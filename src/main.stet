@@ -14,6 +14,7 @@ import ./database
 import ./ratio_tables
 import ./rooms
 import ./children
+import ./guardians
 import ./staff
 
 fn add_routes(edit router: access.Router) {
@@ -21,6 +22,7 @@ fn add_routes(edit router: access.Router) {
   ratio_tables.add_routes(edit router)
   rooms.add_routes(edit router)
   children.add_routes(edit router)
+  guardians.add_routes(edit router)
   router.health("/healthz", () => true)
 }
 

@@ -1,0 +1,74 @@
+// Guardians, and which children each may pick up. An authorization is kept after it's revoked, so
+// that a past pickup can be checked against it.
+import error
+import json { Json }
+import sql { Row }
+import server/db { Page, Tx }
+import server/http { Created }
+import server/row
+import server/verbs { Verbs }
+import ./access { AnyStaff, Director }
+import ./children
+import ./forms { Added, Name, Named, Paging }
+
+pub fn add_routes(edit router: access.Router) {
+  router.read("GET /guardians", list_guardians)
+  router.change("POST /guardians", create_guardian)
+  router.change("PATCH /guardians/:id", rename_guardian)
+  router.query("GET /children/:child_id/guardians", list_authorized)
+  router.change("PUT /children/:child_id/guardians/:guardian_id", authorize)
+  router.change("DELETE /children/:child_id/guardians/:guardian_id", revoke)
+}
+
+data Guardian is Json, Row { id: Int, name: Text }
+
+fn list_guardians(_: AnyStaff, paging: Paging) -> Page<Guardian> {
+  db.page<Guardian>(access.guardians(), "id", paging.page())
+}
+
+fn create_guardian(director: Director, edit tx: Tx, new: Named) -> Created<Added> {
+  office = access.take_director_turn(edit tx, director)
+  Created(
+    row.required(
+      tx.execute_one<Added>(
+        "insert into {office.guardians()} (name) values ({new.name}) returning id"
+      )
+    )
+  )
+}
+
+fn rename_guardian(director: Director, edit tx: Tx, id: Int, new: Named) {
+  office = access.take_director_turn(edit tx, director)
+  tx.must_change("update {office.guardians()} set name = {new.name} where id = {id}")
+}
+
+fn list_authorized(_: AnyStaff, edit tx: Tx, child_id: Int, paging: Paging) -> Page<Guardian> {
+  _ = children.find(edit tx, child_id)
+  authorized = access.guardians().where("""
+    guardian.id in (
+      select permit.guardian_id from {access.permits()}
+      where permit.child_id = {child_id} and permit.revoked_at is null)
+    """)
+  tx.page<Guardian>(authorized, "id", paging.page())
+}
+
+fn authorize(director: Director, edit tx: Tx, child_id: Int, guardian_id: Int) {
+  office = access.take_director_turn(edit tx, director)
+  child = children.find(edit tx, child_id)
+  guardian = error.found(tx.find<Guardian>(access.guardians(), guardian_id))
+  tx.execute("""
+    insert into {office.permits()} (child_id, guardian_id, granted_at, granted_by)
+    values ({child.id}, {guardian.id}, {office.turn.now}, {office.turn.staff_id})
+    on conflict (child_id, guardian_id) where revoked_at is null do nothing
+    """)
+}
+
+// It's a 404 if the guardian isn't authorized, so that a mistyped id can't pass for a revocation.
+fn revoke(director: Director, edit tx: Tx, child_id: Int, guardian_id: Int) {
+  office = access.take_director_turn(edit tx, director)
+  tx.must_change("""
+    update {office.permits()}
+    set revoked_at = {office.turn.now}, revoked_by = {office.turn.staff_id}
+    where child_id = {child_id} and guardian_id = {guardian_id} and revoked_at is null
+    """)
+}
