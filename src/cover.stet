@@ -1,0 +1,181 @@
+// The ratio rule: whether a room has enough adults, and whether some steps may be taken together.
+import json { Json }
+import ./ratios { Limit, Ratios }
+import ./steps { Kind, Person, Place, Step }
+
+pub type Who = child(months: Int) | adult
+
+// Someone who is at the center or is coming, and the step that's proposed for them, if any.
+pub data Party { id: Int, who: Who, place: Place, step: Step? = none }
+
+pub type When = before | after
+
+pub fn Party.person(self) -> Person {
+  Person { kind: if @who is :adult { Kind.adult } else { Kind.child }, id: @id }
+}
+
+fn Party.is_in(self, room_id: Int, when: When) -> Bool {
+  place = if when == :after and @step is some(step) { step.place() } else { @place }
+  place == :room(room_id)
+}
+
+// ## One room
+
+// A room has `no_ratio` if the table has no band for its youngest child.
+pub type Status = covered | short | no_ratio
+
+pub data Cover {
+  room_id: Int,
+  status: Status,
+  child_count: Size,
+  adult_count: Size,
+  youngest_months: Int?,
+  children_per_adult: Limit?,
+  adults_needed: Int?,
+}
+
+pub Cover is Json { writes_null = true }
+
+spec fn children_in(parties: [Party], room_id: Int, when: When) -> Int {
+  parties.count(party => party.who is :child(_) and party.is_in(room_id, when))
+}
+
+spec fn adults_in(parties: [Party], room_id: Int, when: When) -> Int {
+  parties.count(party => party.who is :adult and party.is_in(room_id, when))
+}
+
+// This is from each child's side, and doesn't look for the youngest as the code does.
+spec fn is_safe(ratios: Ratios, parties: [Party], room_id: Int, when: When) -> Bool {
+  every party in parties {
+    if party.who is :child(months) and party.is_in(room_id, when) {
+      ratios.limit_for(months) is some(limit)
+        and children_in(parties, room_id, when) <= limit * adults_in(parties, room_id, when)
+    }
+  }
+}
+
+fn youngest_in(parties: [Party], room_id: Int, when: When) -> Int? {
+  claim every party in parties {
+    if party.who is :child(months) and party.is_in(room_id, when) {
+      result is some(youngest) and youngest <= months
+    }
+  }
+
+  claim if result is some(youngest) {
+    any party in parties { party.who == :child(youngest) and party.is_in(room_id, when) }
+  }
+
+  parties
+    .filter_map(party => {
+      if party.who is :child(months) and party.is_in(room_id, when) { some(months) } else { none }
+    })
+    .min()
+}
+
+pub fn of_room(ratios: Ratios, parties: [Party], room_id: Int, when: When = :before) -> Cover {
+  claim (result.status == :covered) == is_safe(ratios, parties, room_id, when)
+  claim result.room_id == room_id
+  claim result.child_count == children_in(parties, room_id, when)
+  claim result.adult_count == adults_in(parties, room_id, when)
+
+  // The youngest child sets the limit.
+  claim result.youngest_months == youngest_in(parties, room_id, when)
+  claim if result.youngest_months is some(months) {
+    result.children_per_adult == ratios.limit_for(months)
+  }
+
+  child_count = parties.count(party => party.who is :child(_) and party.is_in(room_id, when))
+  adult_count = parties.count(party => party.who is :adult and party.is_in(room_id, when))
+  youngest_months = youngest_in(parties, room_id, when)
+  children_per_adult = if youngest_months is some(months) { ratios.limit_for(months) } else { none }
+  adults_needed = if youngest_months is none {
+    some(0)
+  } else {
+    children_per_adult.map(limit => child_count.ceil_div(limit))
+  }
+
+  status: Status = match adults_needed {
+    none => :no_ratio
+    some(needed) => if adult_count < needed { :short } else { :covered }
+  }
+
+  Cover {
+    room_id,
+    status,
+    child_count,
+    adult_count,
+    youngest_months,
+    children_per_adult,
+    adults_needed,
+  }
+}
+
+// ## Steps that are taken together
+
+// Steps that have passed the rules. Only `approve` makes one.
+pub type Plan { ratios: Ratios, pub readonly parties: List<Party> }
+  claim every party in @parties { party.can_step() }
+
+  // A room that an adult leaves, or that a child enters, has enough adults afterward.
+  claim every party in @parties {
+    every room_id: Int {
+      if strains(party, room_id) { is_safe(@ratios, @parties, room_id, :after) }
+    }
+  }
+
+pub type Refusal = out_of_place(Party) | uncovered(Cover)
+
+fn Party.can_step(self) -> Bool {
+  step = @step else return true
+  steps.can_take(@person().kind, @place, step)
+}
+
+spec fn strains(party: Party, room_id: Int) -> Bool {
+  if party.who is :adult {
+    party.is_in(room_id, :before) and not party.is_in(room_id, :after)
+  } else {
+    party.is_in(room_id, :after) and not party.is_in(room_id, :before)
+  }
+}
+
+// An adult who enters a room, or a child who leaves one, can only help it. So those go unchecked,
+// and a room that's short already can be put right a step at a time.
+fn Party.room_at_risk(self) -> Int? {
+  step = try @step
+  place = if @who is :adult { @place } else { step.place() }
+  if place is :room(room_id) { room_id } else { none }
+}
+
+// `parties` has everyone who is in a room or takes a step, once each.
+pub fn approve(ratios: Ratios, parties: [Party]) -> Plan {
+  claim if succeeds { result.ratios == ratios and result.parties == parties }
+
+  // Nothing is refused without cause.
+  claim if fails {
+    any party in parties {
+      not party.can_step()
+        or (party.room_at_risk() is some(room_id)
+          and strains(party, room_id)
+          and not is_safe(ratios, parties, room_id, :after))
+    }
+  }
+
+  for party in parties {
+    if not party.can_step() { fail Refusal.out_of_place(party) }
+  }
+
+  for party in parties {
+    room_id = party.room_at_risk() else continue
+    cover = of_room(ratios, parties, room_id, :after)
+    if cover.status != :covered { fail Refusal.uncovered(cover) }
+  }
+
+  Plan { ratios, parties }
+}
+
+// The harm that must never happen, for every room and not only those that `approve` looks at.
+pub proof fn no_room_becomes_short(plan: Plan, room_id: Int) {
+  claim if is_safe(plan.ratios, plan.parties, room_id, :before) {
+    is_safe(plan.ratios, plan.parties, room_id, :after)
+  }
+}

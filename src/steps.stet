@@ -1,0 +1,41 @@
+// Where a person can be, and the steps that take them from one place to the next.
+
+pub type Kind = child | adult
+pub data Person { kind: Kind, id: Int }
+
+// A person has just one place at a time, so there's no way to write down two rooms.
+pub type Place = away | on_break | room(id: Int)
+
+pub type Step =
+  | arrival(room_id: Int)
+  | move(room_id: Int)
+  | break_start
+  | break_end(room_id: Int)
+  | departure
+  | pickup(guardian_id: Int)
+
+// Where the step leaves a person.
+pub fn Step.place(self) -> Place {
+  match self {
+    :arrival(room_id) | :move(room_id) | :break_end(room_id) => :room(room_id)
+    :break_start => :on_break
+    :departure | :pickup(_) => :away
+  }
+}
+
+pub fn can_take(kind: Kind, from: Place, step: Step) -> Bool {
+  // A child who is here stays in some room until a guardian picks them up.
+  claim if result and kind == :child { step.place() is :room(_) or step is :pickup(_) }
+
+  // Nobody arrives or comes back from a break while they're in a room.
+  claim if result and from is :room(_) { step is not (:arrival(_) | :break_end(_)) }
+
+  match step {
+    :arrival(_) => from == :away
+    :move(room_id) => from is :room(current) and current != room_id
+    :break_start => kind == :adult and from is :room(_)
+    :break_end(_) => kind == :adult and from == :on_break
+    :departure => kind == :adult and from != :away
+    :pickup(_) => kind == :child and from is :room(_)
+  }
+}
