@@ -8,6 +8,7 @@ import server/db { Tx }
 import server/http
 import server/row
 import server/tables
+import ./steps { Person }
 
 // ## Callers
 
@@ -46,6 +47,11 @@ fn find_token_owner(take hash: [u8; 32]) -> auth.LookupResult<Badge> {
 }
 
 fn account_of(badge: Badge) -> Text { "{badge.staff_id}" }
+
+// A teacher can't sign a colleague in to a room, and so free themselves for a break.
+pub fn may_record_for(caller: AnyStaff, person: Person) -> Bool {
+  person.kind == :child or person.id == caller.id.staff_id or caller.role == Int(Role.director)
+}
 
 // ## Turns
 // Changes happen one at a time, across all copies of the server. Each begins by locking the desk's
@@ -127,3 +133,9 @@ Permits is tables.Shared {
 
 pub fn permits() -> sql.Rows<Permits> { Permits.rows().read_only() }
 pub fn DirectorTurn.permits(self) -> Writable<Permits> { Permits.rows() }
+
+pub type Entries {}
+Entries is tables.Shared { name = "entry" }
+
+pub fn entries() -> sql.Rows<Entries> { Entries.rows().read_only() }
+pub fn Turn.entries(self) -> Writable<Entries> { Entries.rows() }

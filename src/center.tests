@@ -57,3 +57,42 @@ pub fn add_guardian(name: Str, child_id: Int) -> Int {
   expect director().put("/children/{child_id}/guardians/{id}", "").status() == 204
   id
 }
+
+// Birth dates of children who are 6 and 24 months old when a test begins.
+pub const baby: Str = "2026-09-01"
+pub const toddler: Str = "2025-03-01"
+
+// Ann is in the Ducks' room and Bo is in the Bears'. One adult may have 2 children if one of them
+// is under a year old, and otherwise 3.
+pub data OpenCenter { ducks: Int, bears: Int, ann: Teacher, bo: Teacher }
+
+pub fn open_center() -> OpenCenter {
+  expect set_ratios([(0, 2), (12, 3)]).status() == 204
+  (ducks, bears) = (add_room("Ducks"), add_room("Bears"))
+  (ann, bo) = (add_teacher("Ann"), add_teacher("Bo"))
+  expect ann.step("arrival", ducks).status() == 201 and bo.step("arrival", bears).status() == 201
+  OpenCenter { ducks, bears, ann, bo }
+}
+
+pub fn with_open_center(scene: fn(OpenCenter)) { with_server(() => scene(open_center())) }
+
+// Enrolls a child, and has Ann sign them in.
+pub fn OpenCenter.admit(self, born_on: Str, room_id: Int) -> Int {
+  id = add_child("Kid", born_on)
+  expect @ann.client.post("/children/{id}/arrival", to_room(room_id)).status() == 201
+  id
+}
+
+pub fn to_room(room_id: Int) -> Text { json.object().put("room_id", room_id).finish() }
+
+pub fn Teacher.step(self, action: Str, room_id: Int? = none) -> Reply {
+  @client.post("/staff/{@id}/{action}", room_id.map(id => to_room(id)) else "")
+}
+
+// Has the director record an arrival or a move.
+pub fn send(path: Str, room_id: Int) -> Reply { director().post(path, to_room(room_id)) }
+
+// A 409's code, or else the status.
+pub fn outcome(reply: Reply) -> Text {
+  if reply.status() == 409 { reply.text_at("code") } else { "{reply.status()}" }
+}

@@ -1,7 +1,7 @@
 // The ratio rule: whether a room has enough adults, and whether some steps may be taken together.
 import json { Json }
 import ./ratios { Limit, Ratios }
-import ./steps { Kind, Person, Place, Step }
+import ./steps { Person, Place, Step }
 
 pub type Who = child(months: Int) | adult
 
@@ -11,7 +11,7 @@ pub data Party { id: Int, who: Who, place: Place, step: Step? = none }
 pub type When = before | after
 
 pub fn Party.person(self) -> Person {
-  Person { kind: if @who is :adult { Kind.adult } else { Kind.child }, id: @id }
+  if @who is :adult { Person.adult(@id) } else { Person.child(@id) }
 }
 
 fn Party.is_in(self, room_id: Int, when: When) -> Bool {

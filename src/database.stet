@@ -67,5 +67,29 @@ pub Migrations is db.Schema {
         create unique index one_open_permit on permit (child_id, guardian_id) where revoked_at is null
         """,
     ),
+    // An entry holds until the same person's next. The unique indexes leave no tie for the latest,
+    // so nobody is ever in two rooms at once.
+    db.step(
+      "create_entry",
+      """
+        create table entry (
+          id bigserial primary key,
+          child_id bigint references child,
+          staff_id bigint references staff,
+          action text not null,
+          room_id bigint references room,
+          guardian_id bigint references guardian,
+          at timestamptz not null,
+          recorded_by bigint not null references staff,
+          check (num_nonnulls(child_id, staff_id) = 1),
+          check (child_id is null or action in ('arrival', 'move', 'pickup')),
+          check (staff_id is null or action in ('arrival', 'move', 'break_start', 'break_end', 'departure')),
+          check ((room_id is not null) = (action in ('arrival', 'move', 'break_end'))),
+          check ((guardian_id is not null) = (action = 'pickup')));
+        create unique index one_place_for_child on entry (child_id, at);
+        create unique index one_place_for_adult on entry (staff_id, at)
+        """,
+    ),
+    db_rules.on_delete("entry_is_kept", "entry", "false"),
   ]
 }

@@ -15,6 +15,7 @@ import ./ratio_tables
 import ./rooms
 import ./children
 import ./guardians
+import ./desk
 import ./staff
 
 fn add_routes(edit router: access.Router) {
@@ -23,6 +24,7 @@ fn add_routes(edit router: access.Router) {
   rooms.add_routes(edit router)
   children.add_routes(edit router)
   guardians.add_routes(edit router)
+  desk.add_routes(edit router)
   router.health("/healthz", () => true)
 }
 

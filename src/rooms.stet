@@ -1,4 +1,5 @@
 // The routes for rooms.
+import error
 import json { Json }
 import sql { Row }
 import server/db { Page, Tx }
@@ -7,6 +8,7 @@ import server/row
 import server/verbs { Verbs }
 import ./access { AnyStaff, Director }
 import ./forms { Added, Named, Paging }
+import ./steps { Step }
 
 pub fn add_routes(edit router: access.Router) {
   router.read("GET /rooms", list_rooms)
@@ -15,6 +17,16 @@ pub fn add_routes(edit router: access.Router) {
 }
 
 data Room is Json, Row { id: Int, name: Text }
+
+fn find(edit tx: Tx, id: Int) -> Room {
+  tx.find<Room>(access.rooms(), id) else fail error.not_found("There's no room {id}.")
+}
+
+// Fails with 404 if a step leads to a room that doesn't exist.
+pub fn must_exist(edit tx: Tx, taken: [Step]) {
+  ids = Set.of(taken.filter_map(step => if step.place() is :room(id) { some(id) } else { none }))
+  for id in ids { _ = find(edit tx, id) }
+}
 
 fn list_rooms(_: AnyStaff, paging: Paging) -> Page<Room> {
   db.page<Room>(access.rooms(), "id", paging.page())

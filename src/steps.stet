@@ -3,6 +3,14 @@
 pub type Kind = child | adult
 pub data Person { kind: Kind, id: Int }
 
+pub fn Person.child(id: Int) -> Person { Person { kind: :child, id } }
+pub fn Person.adult(id: Int) -> Person { Person { kind: :adult, id } }
+
+// Children and staff are numbered apart, so an id means nothing without its kind.
+pub fn Person.id_as(self, kind: Kind) -> Int? {
+  if @kind == kind { @id } else { none }
+}
+
 // A person has just one place at a time, so there's no way to write down two rooms.
 pub type Place = away | on_break | room(id: Int)
 

@@ -1,0 +1,80 @@
+// The routes that record what's happening now. All of them go through `take_steps`.
+import error
+import json { Json }
+import server/db { Tx }
+import server/http { Created }
+import server/verbs { Verbs }
+import ./access { AnyStaff }
+import ./cover
+import ./entries { Entry }
+import ./floor
+import ./ratio_tables
+import ./refusals
+import ./rooms
+import ./steps { Person, Step }
+
+pub fn add_routes(edit router: access.Router) {
+  router.change("POST /children/:id/arrival", child_arrives)
+  router.change("POST /children/:id/move", child_moves)
+  router.change("POST /staff/:id/arrival", adult_arrives)
+  router.change("POST /staff/:id/move", adult_moves)
+  router.change("POST /staff/:id/break_start", break_starts)
+  router.change("POST /staff/:id/break_end", break_ends)
+  router.change("POST /staff/:id/departure", adult_departs)
+}
+
+data ToRoom is Json { room_id: Int }
+
+fn child_arrives(caller: AnyStaff, edit tx: Tx, id: Int, to: ToRoom) -> Created<Entry> {
+  take_step(edit tx, caller, Person.child(id), :arrival(to.room_id))
+}
+
+fn child_moves(caller: AnyStaff, edit tx: Tx, id: Int, to: ToRoom) -> Created<Entry> {
+  take_step(edit tx, caller, Person.child(id), :move(to.room_id))
+}
+
+fn adult_arrives(caller: AnyStaff, edit tx: Tx, id: Int, to: ToRoom) -> Created<Entry> {
+  take_step(edit tx, caller, Person.adult(id), :arrival(to.room_id))
+}
+
+fn adult_moves(caller: AnyStaff, edit tx: Tx, id: Int, to: ToRoom) -> Created<Entry> {
+  take_step(edit tx, caller, Person.adult(id), :move(to.room_id))
+}
+
+fn break_starts(caller: AnyStaff, edit tx: Tx, id: Int) -> Created<Entry> {
+  take_step(edit tx, caller, Person.adult(id), :break_start)
+}
+
+fn break_ends(caller: AnyStaff, edit tx: Tx, id: Int, to: ToRoom) -> Created<Entry> {
+  take_step(edit tx, caller, Person.adult(id), :break_end(to.room_id))
+}
+
+fn adult_departs(caller: AnyStaff, edit tx: Tx, id: Int) -> Created<Entry> {
+  take_step(edit tx, caller, Person.adult(id), :departure)
+}
+
+fn take_step(edit tx: Tx, caller: AnyStaff, person: Person, step: Step) -> Created<Entry> {
+  Created(take_steps(edit tx, caller, Map.of_pairs([(person, step)]))[0])
+}
+
+// Saves all of the steps or none.
+pub fn take_steps(edit tx: Tx, caller: AnyStaff, asked: Map<Person, Step>) -> List<Entry> {
+  people = asked.keys()
+  if not people.all(person => access.may_record_for(caller, person)) {
+    fail error.forbidden("Only a director can record another adult's steps.")
+  }
+
+  turn = access.take_turn(edit tx, caller.id)
+  rooms.must_exist(edit tx, asked.values())
+  parties = floor.occupants(edit tx, turn.now, also: people)
+    .map(one => cover.Party { ..one.party, step: asked.get(one.party.person()) })
+  for person in people {
+    if not parties.any(party => party.person() == person) {
+      fail error.not_found("There's no {person.kind} {person.id}.")
+    }
+  }
+
+  ratios = ratio_tables.in_force(edit tx, turn.now)
+  plan = cover.approve(ratios, parties) catch refusal { fail refusals.explain(refusal) }
+  entries.record(edit tx, turn, plan)
+}

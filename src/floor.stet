@@ -1,0 +1,47 @@
+// Works out from the entries where everyone was at a moment.
+import sql { Row }
+import time { Date }
+import server/db { Tx }
+import ./access
+import ./calendar
+import ./cover { Party, Who }
+import ./entries { Action }
+import ./steps { Person, Place }
+
+pub data Occupant { name: Text, party: Party }
+
+// A person with their latest entry, if they have one. Only a child has a birth date.
+data Found is Row { id: Int, name: Text, born_on: Date?, action: Action?, room_id: Int? }
+
+fn Found.place(self) -> Place {
+  if @room_id is some(room_id) { return :room(room_id) }
+  if @action == :break_start { :on_break } else { :away }
+}
+
+// Returns everyone who was in a room at that moment, and the people in `also` wherever they were.
+pub fn occupants(edit tx: Tx, at: Moment, also: [Person] = []) -> List<Occupant> {
+  child_ids = also.filter_map(person => person.id_as(:child))
+  staff_ids = also.filter_map(person => person.id_as(:adult))
+  found = tx.all<Found>("""
+    select child.id, child.name, child.born_on, latest.action, latest.room_id
+    from {access.children()} left join lateral (
+      select entry.action, entry.room_id from {access.entries()}
+      where entry.child_id = child.id and entry.at <= {at} order by entry.at desc limit 1
+    ) latest on true
+    where latest.room_id is not null or child.id = any({child_ids})
+    union all
+    select staff.id, staff.name, null::date, latest.action, latest.room_id
+    from {access.staff()} left join lateral (
+      select entry.action, entry.room_id from {access.entries()}
+      where entry.staff_id = staff.id and entry.at <= {at} order by entry.at desc limit 1
+    ) latest on true
+    where latest.room_id is not null or staff.id = any({staff_ids})
+    order by id
+    """)
+
+  day = calendar.day_of(at)
+  found.map(one => {
+    who: Who = if one.born_on is some(born_on) { :child(born_on.months_until(day)) } else { :adult }
+    Occupant { name: one.name, party: Party { id: one.id, who, place: one.place() } }
+  })
+}
