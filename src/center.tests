@@ -83,6 +83,13 @@ pub fn OpenCenter.admit(self, born_on: Str, room_id: Int) -> Int {
   id
 }
 
+pub fn Teacher.release(self, child_id: Int, guardian_id: Int) -> Reply {
+  @client.post(
+    "/children/{child_id}/pickup",
+    json.object().put("guardian_id", guardian_id).finish(),
+  )
+}
+
 pub fn to_room(room_id: Int) -> Text { json.object().put("room_id", room_id).finish() }
 
 pub fn Teacher.step(self, action: Str, room_id: Int? = none) -> Reply {

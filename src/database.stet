@@ -91,5 +91,16 @@ pub Migrations is db.Schema {
         """,
     ),
     db_rules.on_delete("entry_is_kept", "entry", "false"),
+    // The handler asks first, to give the reason. This stops any code that forgets to.
+    db_rules.on_insert(
+      "pickup_is_authorized",
+      "entry",
+      """
+        new.guardian_id is null or exists (
+          select 1 from permit
+          where permit.child_id = new.child_id and permit.guardian_id = new.guardian_id
+            and permit.granted_at <= new.at and (permit.revoked_at is null or new.at < permit.revoked_at))
+        """,
+    ),
   ]
 }

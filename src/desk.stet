@@ -16,6 +16,7 @@ import ./steps { Person, Step }
 pub fn add_routes(edit router: access.Router) {
   router.change("POST /children/:id/arrival", child_arrives)
   router.change("POST /children/:id/move", child_moves)
+  router.change("POST /children/:id/pickup", child_is_picked_up)
   router.change("POST /staff/:id/arrival", adult_arrives)
   router.change("POST /staff/:id/move", adult_moves)
   router.change("POST /staff/:id/break_start", break_starts)
@@ -31,6 +32,12 @@ fn child_arrives(caller: AnyStaff, edit tx: Tx, id: Int, to: ToRoom) -> Created<
 
 fn child_moves(caller: AnyStaff, edit tx: Tx, id: Int, to: ToRoom) -> Created<Entry> {
   take_step(edit tx, caller, Person.child(id), :move(to.room_id))
+}
+
+data Pickup is Json { guardian_id: Int }
+
+fn child_is_picked_up(caller: AnyStaff, edit tx: Tx, id: Int, by: Pickup) -> Created<Entry> {
+  take_step(edit tx, caller, Person.child(id), :pickup(by.guardian_id))
 }
 
 fn adult_arrives(caller: AnyStaff, edit tx: Tx, id: Int, to: ToRoom) -> Created<Entry> {

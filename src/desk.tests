@@ -1,7 +1,8 @@
 import keys
 import tasks
 import server/scenarios { wait }
-import ./center { add_child, director, outcome, send, with_open_center }
+import server/test_db
+import ./center { add_child, add_guardian, director, outcome, send, with_open_center }
 
 with scenarios
 with Keys, keys.KeyChecks = center.fake_keys()
@@ -96,5 +97,56 @@ test "a child who is signed in to two rooms at once ends up in one" {
     (ada, both) = (add_child("Ada", center.baby), [open.ducks, open.bears])
     outcomes = tasks.map_index(2, i => outcome(send("/children/{ada}/arrival", both[i])))
     expect outcomes.sorted() == ["201", "out_of_place"]
+  })
+}
+
+test "a child is released only to a guardian who is authorized for that child now" {
+  with_open_center(open => {
+    (ada, cy) = (open.admit(center.baby, open.ducks), open.admit(center.baby, open.ducks))
+    (mae, former, neighbor) =
+      (add_guardian("Mae", ada), add_guardian("Lee", ada), add_guardian("Sam", cy))
+    expect director().delete("/children/{ada}/guardians/{former}").status() == 204
+    for stranger in [former, neighbor, 99] {
+      expect outcome(open.ann.release(ada, stranger)) == "not_authorized"
+    }
+
+    expect open.ann.release(ada, mae).int_at("guardian_id") == mae
+    expect outcome(open.ann.release(ada, mae)) == "out_of_place"
+    expect outcome(open.ann.release(cy, neighbor)) == "201"
+    expect outcome(open.ann.step("departure")) == "201"
+  })
+}
+
+test "a pickup that races its revocation is either refused or comes first" {
+  pickup_is_sent = each(0, 1)
+  with_open_center(open => {
+    ada = open.admit(center.baby, open.ducks)
+    mae = add_guardian("Mae", ada)
+    outcomes = tasks.map_index(2, i => {
+      if i == pickup_is_sent { return outcome(open.ann.release(ada, mae)) }
+      outcome(director().delete("/children/{ada}/guardians/{mae}"))
+    })
+
+    in_time =
+      test_db.rows("select 1 from entry join permit using (guardian_id) where at < revoked_at")
+    expect outcomes.sorted()
+      == if in_time.is_empty() { ["204", "not_authorized"] } else { ["201", "204"] }
+  })
+}
+
+// This runs many times, with a different crash, lost reply or outage each time.
+test "whatever fails, a pickup that's sent again is saved once" {
+  set_time_limit(5m)
+  with_open_center(open => {
+    ada = open.admit(center.baby, open.ducks)
+    mae = add_guardian("Mae", ada)
+    ann = center.Teacher {
+      id: open.ann.id,
+      client: open.ann.client.with_header("idempotency-key", "k"),
+    }
+
+    _ = simulate(() => ann.release(ada, mae))
+    expect outcome(ann.release(ada, mae)) == "201"
+    expect test_db.rows("select 1 from entry where action = 'pickup'").size == 1
   })
 }

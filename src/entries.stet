@@ -1,11 +1,13 @@
 // The timed records. Each says that one person took one step, and where someone was at any moment
 // is wherever their latest entry until then left them.
+import error
 import json { Json }
 import sql { Row }
 import server/db { Tx }
 import server/row
 import ./access { Turn }
 import ./cover { Plan }
+import ./guardians
 import ./steps { Person, Step }
 
 pub type Action = arrival | move | break_start | break_end | departure | pickup
@@ -64,6 +66,14 @@ pub fn record(edit tx: Tx, turn: Turn, plan: Plan) -> List<Entry> {
 }
 
 fn insert(edit tx: Tx, turn: Turn, person: Person, step: Step, at: Moment) -> Entry {
+  if step is :pickup(guardian_id)
+      and not guardians.was_authorized(edit tx, guardian_id, person.id, at) {
+    fail error.conflict(
+      "Guardian {guardian_id} isn't authorized for child {person.id} at the time of the pickup.",
+      code: "not_authorized",
+    )
+  }
+
   fields = StepFields.of(step)
   (child_id, staff_id) = (person.id_as(:child), person.id_as(:adult))
   row.required(tx.execute_one<Entry>("""

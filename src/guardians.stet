@@ -22,6 +22,15 @@ pub fn add_routes(edit router: access.Router) {
 
 data Guardian is Json, Row { id: Int, name: Text }
 
+pub fn was_authorized(edit tx: Tx, guardian_id: Int, child_id: Int, at: Moment) -> Bool {
+  tx.one<Int>("""
+    select id from {access.permits()}
+    where child_id = {child_id} and guardian_id = {guardian_id}
+      and granted_at <= {at} and (revoked_at is null or {at} < revoked_at)
+    """)
+    is not none
+}
+
 fn list_guardians(_: AnyStaff, paging: Paging) -> Page<Guardian> {
   db.page<Guardian>(access.guardians(), "id", paging.page())
 }

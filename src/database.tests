@@ -1,0 +1,61 @@
+// These go around the routes, to show that the database keeps its rules by itself.
+import keys
+import sql
+import server/scenarios
+import server/test_db
+import ./center { add_guardian, director, with_open_center }
+
+with scenarios
+with Keys, keys.KeyChecks = center.fake_keys()
+
+// Returns the name of the rule or index that refused the statement, or none if it was saved.
+fn refuser(statement: sql.Statement) -> Text? {
+  with db.Pool = db.new_pool(), db.Db = test_db.of_scene() {
+    _ = db.execute(statement) catch e {
+      if e.cause is :duplicate(index) { return index }
+      return e.operator_message().trim_prefix("it broke the rule ")
+    }
+  }
+
+  none
+}
+
+fn release_to(guardian_id: Int) -> Text? {
+  refuser("""
+    insert into entry (child_id, action, guardian_id, at, recorded_by)
+    values (1, 'pickup', {guardian_id}, now() + interval '1 second', 1)
+    """)
+}
+
+test "the database refuses a pickup by someone who isn't authorized" {
+  with_open_center(open => {
+    (ada, cy) = (open.admit(center.baby, open.ducks), open.admit(center.baby, open.ducks))
+    (mae, former, neighbor) =
+      (add_guardian("Mae", ada), add_guardian("Lee", ada), add_guardian("Sam", cy))
+    _ = director().delete("/children/{ada}/guardians/{former}")
+    expect release_to(former) == "pickup_is_authorized"
+    expect release_to(neighbor) == "pickup_is_authorized"
+    expect release_to(mae) is none
+  })
+}
+
+test "the database refuses two rooms at one moment" {
+  with_open_center(open => {
+    _ = open.admit(center.baby, open.ducks)
+    for (id, index) in [(1, "one_place_for_adult"), (3, "one_place_for_child")] {
+      expect refuser("""
+        insert into entry (child_id, staff_id, action, room_id, at, recorded_by)
+        select child_id, staff_id, 'move', 2, at, 1 from entry where id = {id}
+        """)
+        == index
+    }
+  })
+}
+
+test "the database refuses to lose or rewrite the past" {
+  with_open_center(_ => {
+    expect refuser("delete from entry") == "entry_is_kept"
+    expect refuser("delete from ratio_band") == "ratio_band_is_kept"
+    expect refuser("update ratio_band set children_per_adult = 9") == "ratio_band_is_final"
+  })
+}
