@@ -22,6 +22,7 @@ pub fn add_routes(edit router: access.Router) {
   router.change("POST /staff/:id/break_start", break_starts)
   router.change("POST /staff/:id/break_end", break_ends)
   router.change("POST /staff/:id/departure", adult_departs)
+  router.change("POST /moves", move_together)
 }
 
 data ToRoom is Json { room_id: Int }
@@ -60,12 +61,27 @@ fn adult_departs(caller: AnyStaff, edit tx: Tx, id: Int) -> Created<Entry> {
   take_step(edit tx, caller, Person.adult(id), :departure)
 }
 
+data Move is Json { id: Int, room_id: Int }
+data Moves is Json { children: List<Move> = [], staff: List<Move> = [] }
+data Recorded is Json { entries: List<Entry> }
+
+// A lone teacher can't go ahead of her class, and it can't go ahead of her. So these moves are
+// judged only by where they all end up.
+fn move_together(caller: AnyStaff, edit tx: Tx, moves: Moves) -> Created<Recorded> {
+  var asked = Map<Person, Step>()
+  for move in moves.children { asked[Person.child(move.id)] = :move(move.room_id) }
+  for move in moves.staff { asked[Person.adult(move.id)] = :move(move.room_id) }
+  error.check(not asked.is_empty(), "Nobody is named.")
+  error.check(asked.size == moves.children.size + moves.staff.size, "Someone is named twice.")
+  Created(Recorded { entries: take_steps(edit tx, caller, asked) })
+}
+
 fn take_step(edit tx: Tx, caller: AnyStaff, person: Person, step: Step) -> Created<Entry> {
   Created(take_steps(edit tx, caller, Map.of_pairs([(person, step)]))[0])
 }
 
 // Saves all of the steps or none.
-pub fn take_steps(edit tx: Tx, caller: AnyStaff, asked: Map<Person, Step>) -> List<Entry> {
+fn take_steps(edit tx: Tx, caller: AnyStaff, asked: Map<Person, Step>) -> List<Entry> {
   people = asked.keys()
   if not people.all(person => access.may_record_for(caller, person)) {
     fail error.forbidden("Only a director can record another adult's steps.")

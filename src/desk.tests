@@ -150,3 +150,35 @@ test "whatever fails, a pickup that's sent again is saved once" {
     expect test_db.rows("select 1 from entry where action = 'pickup'").size == 1
   })
 }
+
+test "a teacher moves with her class, and either all of them go or none does" {
+  with_open_center(open => {
+    for room_id in [open.ducks, open.ducks, open.bears] { _ = open.admit(center.baby, room_id) }
+    ann = open.ann.client
+    expect outcome(
+      ann.post("/moves", `{"children":[{"id":1,"room_id":2}],"staff":[{"id":2,"room_id":2}]}`)
+    ) == "short_of_adults"
+    expect test_db.rows("select 1 from entry where action = 'move'").is_empty()
+
+    everyone =
+      `{"children":[{"id":1,"room_id":2},{"id":2,"room_id":2}],"staff":[{"id":2,"room_id":2}]}`
+    expect ann.post("/moves", everyone).int_at("entries.size") == 3
+  })
+}
+
+test "the director swaps two teachers, neither of whom could leave first" {
+  with_open_center(open => {
+    for room_id in [open.ducks, open.bears] { _ = open.admit(center.baby, room_id) }
+    trade = `{"staff":[{"id":2,"room_id":2},{"id":3,"room_id":1}]}`
+    expect outcome(open.ann.client.post("/moves", trade)) == "403"
+    expect outcome(director().post("/moves", trade)) == "201"
+  })
+}
+
+test "one request can't send a person to two rooms" {
+  with_open_center(_ => {
+    twice = `{"staff":[{"id":2,"room_id":1},{"id":2,"room_id":2}]}`
+    expect director().post("/moves", twice).text_at("error") == "Someone is named twice."
+    expect outcome(director().post("/moves", `{}`)) == "400"
+  })
+}
