@@ -2,6 +2,7 @@
 // and clock. The clock starts on 2027-03-01, just after 09:00 UTC, which is 03:00 at the center.
 import json
 import keys { FakeKeys }
+import time
 import server/db { Schema }
 import server/scenarios { Reply, TestClient, as_user }
 import server/test_db
@@ -67,7 +68,7 @@ pub const toddler: Str = "2025-03-01"
 pub data OpenCenter { ducks: Int, bears: Int, ann: Teacher, bo: Teacher }
 
 pub fn open_center() -> OpenCenter {
-  expect set_ratios([(0, 2), (12, 3)]).status() == 204
+  expect set_ratios([(0, 2), (12, 3)]).status() == 200
   (ducks, bears) = (add_room("Ducks"), add_room("Bears"))
   (ann, bo) = (add_teacher("Ann"), add_teacher("Bo"))
   expect ann.step("arrival", ducks).status() == 201 and bo.step("arrival", bears).status() == 201
@@ -102,4 +103,8 @@ pub fn send(path: Str, room_id: Int) -> Reply { director().post(path, to_room(ro
 // A 409's code, or else the status.
 pub fn outcome(reply: Reply) -> Text {
   if reply.status() == 409 { reply.text_at("code") } else { "{reply.status()}" }
+}
+
+pub fn moment_of(entry: Reply) -> Moment {
+  time.parse(entry.text_at("at")) else panic("it's a time")
 }

@@ -142,8 +142,7 @@ spec fn strains(party: Party, room_id: Int) -> Bool {
 // and a room that's short already can be put right a step at a time.
 fn Party.room_at_risk(self) -> Int? {
   step = try @step
-  place = if @who is :adult { @place } else { step.place() }
-  if place is :room(room_id) { room_id } else { none }
+  if @who is :adult { @place.room_id() } else { step.place().room_id() }
 }
 
 // `parties` has everyone who is in a room or takes a step, once each.

@@ -16,6 +16,7 @@ import ./rooms
 import ./children
 import ./guardians
 import ./desk
+import ./reports
 import ./staff
 
 fn add_routes(edit router: access.Router) {
@@ -25,6 +26,7 @@ fn add_routes(edit router: access.Router) {
   children.add_routes(edit router)
   guardians.add_routes(edit router)
   desk.add_routes(edit router)
+  reports.add_routes(edit router)
   router.health("/healthz", () => true)
 }
 

@@ -7,6 +7,7 @@ import server/db { Tx }
 import server/verbs { Verbs }
 import ./access { AnyStaff, Director }
 import ./ratios { Band, Ratios }
+import ./reports { Shortages }
 
 pub fn add_routes(edit router: access.Router) {
   router.query("GET /ratios", show_table)
@@ -32,7 +33,8 @@ fn show_table(_: AnyStaff, edit tx: Tx) -> Table {
 
 data BandRow is Row { since: Moment, set_by: Int, band: Band }
 
-fn set_table(director: Director, edit tx: Tx, new: Table) {
+// The table is the law, so it's taken even if the rooms don't meet it. The reply lists those.
+fn set_table(director: Director, edit tx: Tx, new: Table) -> Shortages {
   error.check(not new.bands.is_empty(), "The table needs a band.", code: "bad_table")
   ratios = Ratios.of(new.bands.sorted_by(band => band.from_months)) else fail error.bad_request(
     "Each band needs an age of its own, and can't be stricter than a younger band.",
@@ -42,4 +44,5 @@ fn set_table(director: Director, edit tx: Tx, new: Table) {
   office = access.take_director_turn(edit tx, director)
   (since, set_by) = (office.turn.now, office.turn.staff_id)
   _ = tx.insert_all(office.ratio_bands(), ratios.bands.map(band => BandRow { since, set_by, band }))
+  reports.shortages(edit tx, since)
 }

@@ -9,8 +9,8 @@ test "the director replaces the whole table, with its bands in any order" {
   with_server(() => {
     ann = add_teacher("Ann").client
     expect ann.get("/ratios").body == `{"bands":[]}`
-    expect center.set_ratios([(0, 3), (12, 5), (24, 8)]).status() == 204
-    expect center.set_ratios([(18, 6), (0, 4)]).status() == 204
+    expect center.set_ratios([(0, 3), (12, 5), (24, 8)]).status() == 200
+    expect center.set_ratios([(18, 6), (0, 4)]).status() == 200
     expect ann.get("/ratios").json_at("bands")
       == `[{"from_months":0,"children_per_adult":4},{"from_months":18,"children_per_adult":6}]`
   })

@@ -16,15 +16,15 @@ pub fn add_routes(edit router: access.Router) {
   router.change("PATCH /rooms/:id", rename_room)
 }
 
-data Room is Json, Row { id: Int, name: Text }
+pub data Room is Json, Row { id: Int, name: Text }
 
-fn find(edit tx: Tx, id: Int) -> Room {
+pub fn find(edit tx: Tx, id: Int) -> Room {
   tx.find<Room>(access.rooms(), id) else fail error.not_found("There's no room {id}.")
 }
 
 // Fails with 404 if a step leads to a room that doesn't exist.
 pub fn must_exist(edit tx: Tx, taken: [Step]) {
-  ids = Set.of(taken.filter_map(step => if step.place() is :room(id) { some(id) } else { none }))
+  ids = Set.of(taken.filter_map(step => step.place().room_id()))
   for id in ids { _ = find(edit tx, id) }
 }
 

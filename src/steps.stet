@@ -14,6 +14,10 @@ pub fn Person.id_as(self, kind: Kind) -> Int? {
 // A person has just one place at a time, so there's no way to write down two rooms.
 pub type Place = away | on_break | room(id: Int)
 
+pub fn Place.room_id(self) -> Int? {
+  if self is :room(id) { id } else { none }
+}
+
 pub type Step =
   | arrival(room_id: Int)
   | move(room_id: Int)

@@ -1,0 +1,73 @@
+// The routes that say who is where now, and who was at a past moment.
+import error
+import json { Json }
+import server/db { Tx }
+import server/http
+import server/verbs { Verbs }
+import ./access { AnyStaff, Director }
+import ./cover { Cover }
+import ./floor
+import ./ratio_tables
+import ./rooms
+
+pub fn add_routes(edit router: access.Router) {
+  router.query("GET /rooms/:id", show_room)
+  router.query("GET /rooms/:id/history", show_room_then)
+  router.query("GET /shortages", show_shortages)
+}
+
+data ChildPresent is Json { id: Int, name: Text, age_months: Int }
+data AdultPresent is Json { id: Int, name: Text }
+
+data RoomReport is Json {
+  name: Text,
+  at: Moment,
+  children: List<ChildPresent>,
+  adults: List<AdultPresent>,
+  ratio: Cover,
+}
+
+fn show_room(_: AnyStaff, edit tx: Tx, id: Int) -> RoomReport {
+  now = access.now(edit tx)
+  report(edit tx, id, now)
+}
+
+data AskedMoment is http.Query { at: Moment }
+
+fn show_room_then(_: Director, edit tx: Tx, id: Int, asked: AskedMoment) -> RoomReport {
+  error.check(asked.at <= access.now(edit tx), "That moment is in the future.", code: "future")
+  report(edit tx, id, asked.at)
+}
+
+fn report(edit tx: Tx, room_id: Int, at: Moment) -> RoomReport {
+  room = rooms.find(edit tx, room_id)
+  present = floor.occupants(edit tx, at).filter(one => one.party.place == :room(room_id))
+  var children = List<ChildPresent>(), adults = List<AdultPresent>()
+  for one in present {
+    match one.party.who {
+      :child(age_months) =>
+        children.push(ChildPresent { id: one.party.id, name: one.name, age_months })
+      :adult => adults.push(AdultPresent { id: one.party.id, name: one.name })
+    }
+  }
+
+  ratios = ratio_tables.in_force(edit tx, at)
+  ratio = cover.of_room(ratios, present.map(one => one.party), room_id)
+  RoomReport { name: room.name, at, children, adults, ratio }
+}
+
+// The rooms that lack adults. No step can cause that, but a new table or a correction can.
+pub data Shortages is Json { shortages: List<Cover> }
+
+fn show_shortages(_: AnyStaff, edit tx: Tx) -> Shortages {
+  now = access.now(edit tx)
+  shortages(edit tx, now)
+}
+
+pub fn shortages(edit tx: Tx, at: Moment) -> Shortages {
+  ratios = ratio_tables.in_force(edit tx, at)
+  parties = floor.occupants(edit tx, at).map(one => one.party)
+  in_use = Set.of(parties.filter_map(party => party.place.room_id())).keys().sorted()
+  covers = in_use.map(room_id => cover.of_room(ratios, parties, room_id))
+  Shortages { shortages: covers.filter(each => each.status != :covered) }
+}

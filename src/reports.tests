@@ -1,0 +1,72 @@
+import keys
+import server/scenarios { Reply, day, kill, start, wait }
+import ./center { add_guardian, director, outcome, send, with_open_center }
+
+with scenarios
+with Keys, keys.KeyChecks = center.fake_keys()
+
+fn history(room_id: Int, at: Moment) -> Reply { director().get("/rooms/{room_id}/history?at={at}") }
+
+test "a room shows who is in it, and its ratio" {
+  with_open_center(open => {
+    for born_on in [center.toddler, center.baby] { _ = open.admit(born_on, open.ducks) }
+    ducks = open.bo.client.get("/rooms/{open.ducks}")
+    expect ducks.json_at("adults") == `[{"id":2,"name":"Ann"}]`
+    expect ducks.json_at("children")
+      == `[{"id":1,"name":"Kid","age_months":24},{"id":2,"name":"Kid","age_months":6}]`
+    expect ducks.json_at("ratio")
+      == `{"room_id":1,"status":"covered","child_count":2,"adult_count":1,"youngest_months":6,"children_per_adult":2,"adults_needed":1}`
+    expect director().get("/rooms/{open.bears}").json_at("ratio.children_per_adult") == "null"
+    expect director().get("/rooms/99").status() == 404
+  })
+}
+
+test "at the very moment of a move, a child is in the new room and not the old" {
+  with_open_center(open => {
+    ada = open.admit(center.baby, open.ducks)
+    moved = center.moment_of(send("/children/{ada}/move", open.bears))
+    expect history(open.ducks, moved - 1us).int_at("children.size") == 1
+    expect history(open.bears, moved - 1us).int_at("children.size") == 0
+    expect history(open.ducks, moved).int_at("children.size") == 0
+    expect history(open.bears, moved).int_at("children.size") == 1
+  })
+}
+
+test "a past moment is judged by the ages and the table of its day" {
+  with_open_center(open => {
+    ada = open.admit(center.baby, open.ducks)
+    mae = add_guardian("Mae", ada)
+    then = center.moment_of(open.ann.release(ada, mae)) - 1us
+    kill()
+    wait(day * 400)
+    start([])
+    _ = center.set_ratios([(0, 7), (12, 9)])
+    expect history(open.ducks, then).int_at("children.0.age_months") == 6
+    expect history(open.ducks, then).int_at("ratio.children_per_adult") == 2
+  })
+}
+
+test "any past moment can be asked for, in any zone, but not a future one" {
+  with_open_center(open => {
+    wait(2h)
+    path = "/rooms/{open.ducks}/history"
+    expect director().get("{path}?at=2027-03-01T02:59:00-06:00").int_at("adults.size") == 0
+    expect director().get("{path}?at=2027-03-01T11:01:00%2B01:00").int_at("adults.size") == 1
+    expect director().get("{path}?at=0000-01-01T00:00:00Z").int_at("adults.size") == 0
+    expect director().get("{path}?at=9999-01-01T00:00:00Z").text_at("code") == "future"
+    for bad in ["", "?at=noon"] { expect director().get("{path}{bad}").status() == 400 }
+  })
+}
+
+test "a stricter table is taken, and shows which rooms it leaves short" {
+  with_open_center(open => {
+    for _ in 0..3 { _ = open.admit(center.toddler, open.ducks) }
+    expect open.ann.client.get("/shortages").int_at("shortages.size") == 0
+    expect center.set_ratios([(0, 1)]).int_at("shortages.0.adults_needed") == 3
+
+    expect outcome(open.bo.step("move", open.ducks)) == "201"
+    expect open.ann.client.get("/shortages").int_at("shortages.0.adult_count") == 2
+    expect outcome(open.ann.release(1, add_guardian("Mae", 1))) == "201"
+    expect open.ann.client.get("/shortages").int_at("shortages.size") == 0
+  })
+}
