@@ -137,5 +137,12 @@ pub fn DirectorTurn.permits(self) -> Writable<Permits> { Permits.rows() }
 pub type Entries {}
 Entries is tables.Shared { name = "entry" }
 
-pub fn entries() -> sql.Rows<Entries> { Entries.rows().read_only() }
+// The entries that count, which leaves out the voided ones.
+pub fn entries() -> sql.Rows<Entries> { Entries.rows().where("voided_in is null").read_only() }
 pub fn Turn.entries(self) -> Writable<Entries> { Entries.rows() }
+
+pub type Corrections {}
+Corrections is tables.Shared { name = "correction" }
+
+pub fn corrections() -> sql.Rows<Corrections> { Corrections.rows().read_only() }
+pub fn DirectorTurn.corrections(self) -> Writable<Corrections> { Corrections.rows() }

@@ -102,5 +102,38 @@ pub Migrations is db.Schema {
             and permit.granted_at <= new.at and (permit.revoked_at is null or new.at < permit.revoked_at))
         """,
     ),
+    db.step(
+      "create_correction",
+      """
+        create table correction (
+          id bigserial primary key,
+          child_id bigint references child,
+          staff_id bigint references staff,
+          reason text not null,
+          made_at timestamptz not null,
+          made_by bigint not null references staff,
+          check (num_nonnulls(child_id, staff_id) = 1));
+        alter table entry
+          add added_in bigint references correction,
+          add voided_in bigint references correction;
+        drop index one_place_for_child, one_place_for_adult;
+        create unique index one_place_for_child on entry (child_id, at) where voided_in is null;
+        create unique index one_place_for_adult on entry (staff_id, at) where voided_in is null
+        """,
+    ),
+    db_rules.on_update("correction_is_final", "correction", "false"),
+    db_rules.on_delete("correction_is_kept", "correction", "false"),
+    db_rules.on_update(
+      "entry_is_only_voided",
+      "entry",
+      """
+        old.voided_in is null
+        and (new.id, new.child_id, new.staff_id, new.action, new.room_id, new.guardian_id, new.at,
+          new.recorded_by, new.added_in)
+        is not distinct from
+          (old.id, old.child_id, old.staff_id, old.action, old.room_id, old.guardian_id, old.at,
+          old.recorded_by, old.added_in)
+        """,
+    ),
   ]
 }

@@ -59,3 +59,12 @@ test "the database refuses to lose or rewrite the past" {
     expect refuser("update ratio_band set children_per_adult = 9") == "ratio_band_is_final"
   })
 }
+
+test "the database lets an entry be voided once, and changed in no other way" {
+  with_open_center(_ => {
+    _ = director().post("/staff/2/corrections", `{"reason":"She was out sick","void":[1]}`)
+    expect refuser("update entry set voided_in = null where id = 1") == "entry_is_only_voided"
+    expect refuser("update entry set room_id = 1 where id = 2") == "entry_is_only_voided"
+    expect refuser("update correction set reason = 'None'") == "correction_is_final"
+  })
+}

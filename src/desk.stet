@@ -92,9 +92,7 @@ fn take_steps(edit tx: Tx, caller: AnyStaff, asked: Map<Person, Step>) -> List<E
   parties = floor.occupants(edit tx, turn.now, also: people)
     .map(one => cover.Party { ..one.party, step: asked.get(one.party.person()) })
   for person in people {
-    if not parties.any(party => party.person() == person) {
-      fail error.not_found("There's no {person.kind} {person.id}.")
-    }
+    if not parties.any(party => party.person() == person) { fail refusals.unknown(person) }
   }
 
   ratios = ratio_tables.in_force(edit tx, turn.now)

@@ -5,10 +5,11 @@ import json { Json }
 import sql { Row }
 import server/db { Tx }
 import server/row
-import ./access { Turn }
+import ./access { DirectorTurn, Entries, Turn }
 import ./cover { Plan }
 import ./guardians
-import ./steps { Person, Step }
+import ./steps { Person, Place, Step }
+import ./timeline { Timed }
 
 pub type Action = arrival | move | break_start | break_end | departure | pickup
 pub Action is Json, Row
@@ -51,6 +52,8 @@ pub data Entry is Json, Row {
   guardian_id: Int?,
   at: Moment,
   recorded_by: Int,
+  added_in: Int?,  // The correction that added it, if one did.
+  voided_in: Int?,
 }
 
 // Saves the steps of an approved plan, all at the turn's moment.
@@ -65,7 +68,14 @@ pub fn record(edit tx: Tx, turn: Turn, plan: Plan) -> List<Entry> {
   saved
 }
 
-fn insert(edit tx: Tx, turn: Turn, person: Person, step: Step, at: Moment) -> Entry {
+fn insert(
+  edit tx: Tx,
+  turn: Turn,
+  person: Person,
+  step: Step,
+  at: Moment,
+  added_in: Int? = none,
+) -> Entry {
   if step is :pickup(guardian_id)
       and not guardians.was_authorized(edit tx, guardian_id, person.id, at) {
     fail error.conflict(
@@ -77,10 +87,73 @@ fn insert(edit tx: Tx, turn: Turn, person: Person, step: Step, at: Moment) -> En
   fields = StepFields.of(step)
   (child_id, staff_id) = (person.id_as(:child), person.id_as(:adult))
   row.required(tx.execute_one<Entry>("""
-    insert into {turn.entries()} (child_id, staff_id, action, room_id, guardian_id, at, recorded_by)
+    insert into {turn.entries()}
+      (child_id, staff_id, action, room_id, guardian_id, at, recorded_by, added_in)
     values (
       {child_id}, {staff_id}, {fields.action}, {fields.room_id}, {fields.guardian_id}, {at},
-      {turn.staff_id})
+      {turn.staff_id}, {added_in})
     returning *
     """))
+}
+
+// ## For corrections
+
+fn is_about(person: Person) -> sql.Fragment<Entries> {
+  match person.kind {
+    :child => "child_id = {person.id}"
+    :adult => "staff_id = {person.id}"
+  }
+}
+
+// Returns the times of the entries that it voids.
+pub fn void(
+  edit tx: Tx,
+  office: DirectorTurn,
+  correction_id: Int,
+  person: Person,
+  ids: [Int],
+) -> List<Moment> {
+  times = tx.execute_all<Moment>("""
+    update {office.turn.entries()} set voided_in = {correction_id}
+    where id = any({ids}) and {is_about(person)} and voided_in is null returning at
+    """)
+  if times.size != Set.of(ids).size {
+    fail error.conflict(
+      "An entry to void isn't this person's, or is void already.",
+      code: "no_such_entry",
+    )
+  }
+
+  times
+}
+
+pub fn add_past(
+  edit tx: Tx,
+  office: DirectorTurn,
+  correction_id: Int,
+  person: Person,
+  added: [Timed],
+) -> List<Entry> {
+  added.map(timed => insert(edit tx, office.turn, person, timed.step, timed.at, correction_id))
+}
+
+data TimedRow is Row { at: Moment, fields: StepFields }
+
+fn TimedRow.timed(self) -> Timed {
+  Timed { at: @at, step: @fields.step() else panic("the table's checks give each action its id") }
+}
+
+// Returns all that a change from `first` to `last` can disturb: where the person was before it,
+// their entries during it, and the next one.
+pub fn around(edit tx: Tx, person: Person, first: Moment, last: Moment) -> (Place, List<Timed>) {
+  previous = tx.one<TimedRow>("""
+    select * from {access.entries()} where {is_about(person)} and at < {first}
+    order by at desc limit 1
+    """)
+  run = tx.all<TimedRow>("""
+    (select * from {access.entries()} where {is_about(person)} and at between {first} and {last})
+    union all
+    (select * from {access.entries()} where {is_about(person)} and at > {last} order by at limit 1)
+    """)
+  (previous.map(found => found.timed().step.place()) else :away, run.map(found => found.timed()))
 }

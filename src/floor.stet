@@ -6,6 +6,7 @@ import ./access
 import ./calendar
 import ./cover { Party, Who }
 import ./entries { Action }
+import ./refusals
 import ./steps { Person, Place }
 
 pub data Occupant { name: Text, party: Party }
@@ -44,4 +45,14 @@ pub fn occupants(edit tx: Tx, at: Moment, also: [Person] = []) -> List<Occupant>
     who: Who = if one.born_on is some(born_on) { :child(born_on.months_until(day)) } else { :adult }
     Occupant { name: one.name, party: Party { id: one.id, who, place: one.place() } }
   })
+}
+
+// Fails with 404 if there's no such child or member of staff.
+pub fn must_know(edit tx: Tx, person: Person) {
+  found = match person.kind {
+    :child => tx.one<Int>("select id from {access.children()} where id = {person.id}")
+    :adult => tx.one<Int>("select id from {access.staff()} where id = {person.id}")
+  }
+
+  if found is none { fail refusals.unknown(person) }
 }

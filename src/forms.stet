@@ -7,6 +7,10 @@ import server/owned
 pub type Name = Text
   where it.char_count() <= 200 and not unicode.trim(it).is_empty(), "must have 1 to 200 characters"
 
+pub type Reason = Text
+  where it.char_count() <= 2000 and not unicode.trim(it).is_empty(),
+    "must have 1 to 2000 characters"
+
 pub data Named is Json { name: Name }
 pub data Added is Json, Row { id: Int }
 

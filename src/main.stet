@@ -17,6 +17,7 @@ import ./children
 import ./guardians
 import ./desk
 import ./reports
+import ./corrections
 import ./staff
 
 fn add_routes(edit router: access.Router) {
@@ -27,6 +28,7 @@ fn add_routes(edit router: access.Router) {
   guardians.add_routes(edit router)
   desk.add_routes(edit router)
   reports.add_routes(edit router)
+  corrections.add_routes(edit router)
   router.health("/healthz", () => true)
 }
 

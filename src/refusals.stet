@@ -2,6 +2,7 @@
 import error
 import ./cover { Cover, Refusal }
 import ./steps { Person, Place }
+import ./timeline { Fault }
 
 pub fn explain(refusal: Refusal) -> error.Error {
   match refusal {
@@ -36,4 +37,18 @@ fn uncovered(cover: Cover) -> error.Error {
     "Room {room_id} would be short of adults, with {adult_count} of the {needed} needed (children: {child_count}, youngest in months: {months}, ratio: 1 to {limit}).",
     code: "short_of_adults",
   )
+}
+
+pub fn explain_fault(fault: Fault) -> error.Error {
+  match fault {
+    :same_moment(at) => error.conflict("There would be two entries at {at}.", code: "same_moment")
+    :out_of_place(at) => error.conflict(
+      "The entry at {at} wouldn't follow from where the person was before it.",
+      code: "out_of_place",
+    )
+  }
+}
+
+pub fn unknown(person: Person) -> error.Error {
+  error.not_found("There's no {person.kind} {person.id}.")
 }
