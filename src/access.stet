@@ -139,6 +139,7 @@ Entries is tables.Shared { name = "entry" }
 
 // The entries that count, which leaves out the voided ones.
 pub fn entries() -> sql.Rows<Entries> { Entries.rows().where("voided_in is null").read_only() }
+pub fn entries_with_voided(_: Director) -> sql.Rows<Entries> { Entries.rows().read_only() }
 pub fn Turn.entries(self) -> Writable<Entries> { Entries.rows() }
 
 pub type Corrections {}

@@ -135,5 +135,12 @@ pub Migrations is db.Schema {
           old.recorded_by, old.added_in)
         """,
     ),
+    db.step(
+      "index_every_entry",
+      """
+        create index entry_by_child on entry (child_id, at, id) where child_id is not null;
+        create index entry_by_adult on entry (staff_id, at, id) where staff_id is not null
+        """,
+    ),
   ]
 }

@@ -56,6 +56,13 @@ pub data Entry is Json, Row {
   voided_in: Int?,
 }
 
+pub fn is_about(person: Person) -> sql.Fragment<Entries> {
+  match person.kind {
+    :child => "child_id = {person.id}"
+    :adult => "staff_id = {person.id}"
+  }
+}
+
 // Saves the steps of an approved plan, all at the turn's moment.
 pub fn record(edit tx: Tx, turn: Turn, plan: Plan) -> List<Entry> {
   var saved = List<Entry>()
@@ -97,13 +104,6 @@ fn insert(
 }
 
 // ## For corrections
-
-fn is_about(person: Person) -> sql.Fragment<Entries> {
-  match person.kind {
-    :child => "child_id = {person.id}"
-    :adult => "staff_id = {person.id}"
-  }
-}
 
 // Returns the times of the entries that it voids.
 pub fn void(

@@ -1,19 +1,24 @@
 // The routes that say who is where now, and who was at a past moment.
 import error
 import json { Json }
-import server/db { Tx }
+import server/db { Page, Tx }
 import server/http
 import server/verbs { Verbs }
 import ./access { AnyStaff, Director }
 import ./cover { Cover }
+import ./entries { Entry }
 import ./floor
+import ./forms { Paging }
 import ./ratio_tables
 import ./rooms
+import ./steps { Person }
 
 pub fn add_routes(edit router: access.Router) {
   router.query("GET /rooms/:id", show_room)
   router.query("GET /rooms/:id/history", show_room_then)
   router.query("GET /shortages", show_shortages)
+  router.query("GET /children/:id/entries", list_child_entries)
+  router.query("GET /staff/:id/entries", list_adult_entries)
 }
 
 data ChildPresent is Json { id: Int, name: Text, age_months: Int }
@@ -70,4 +75,18 @@ pub fn shortages(edit tx: Tx, at: Moment) -> Shortages {
   in_use = Set.of(parties.filter_map(party => party.place.room_id())).keys().sorted()
   covers = in_use.map(room_id => cover.of_room(ratios, parties, room_id))
   Shortages { shortages: covers.filter(each => each.status != :covered) }
+}
+
+fn list_child_entries(director: Director, edit tx: Tx, id: Int, paging: Paging) -> Page<Entry> {
+  entries_of(edit tx, director, Person.child(id), paging)
+}
+
+fn list_adult_entries(director: Director, edit tx: Tx, id: Int, paging: Paging) -> Page<Entry> {
+  entries_of(edit tx, director, Person.adult(id), paging)
+}
+
+fn entries_of(edit tx: Tx, director: Director, person: Person, paging: Paging) -> Page<Entry> {
+  floor.must_know(edit tx, person)
+  rows = access.entries_with_voided(director).where("{entries.is_about(person)}")
+  tx.page<Entry>(rows, "at desc, id desc", paging.page())
 }

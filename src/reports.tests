@@ -70,3 +70,20 @@ test "a stricter table is taken, and shows which rooms it leaves short" {
     expect open.ann.client.get("/shortages").int_at("shortages.size") == 0
   })
 }
+
+test "a person's entries are listed newest first, and a voided one stays on the list" {
+  with_open_center(open => {
+    ada = open.admit(center.baby, open.ducks)
+    mistake = send("/children/{ada}/move", open.bears).int_at("id")
+    _ = director()
+      .post("/children/{ada}/corrections", "\{\"reason\":\"Not her\",\"void\":[{mistake}]}")
+
+    newest = director().get("/children/{ada}/entries?limit=1")
+    expect newest.int_at("items.0.id") == mistake and newest.int_at("items.0.voided_in") == 1
+    older = director().get("/children/{ada}/entries?after={newest.text_at("next")}")
+    expect older.int_at("items.size") == 1 and older.int_at("items.0.recorded_by") == open.ann.id
+
+    expect director().get("/staff/{open.bo.id}/entries").int_at("items.0.room_id") == open.bears
+    expect director().get("/staff/99/entries").status() == 404
+  })
+}
