@@ -3,11 +3,13 @@
 import error
 import json { Json }
 import sql { Row }
+import time { Date }
 import server/db { Page, Tx }
 import server/http { Created }
 import server/row
 import server/verbs { Verbs }
 import ./access { Director, DirectorTurn }
+import ./children
 import ./cover { Cover }
 import ./entries { Action, Entry, StepFields }
 import ./floor
@@ -22,6 +24,7 @@ pub fn add_routes(edit router: access.Router) {
   router.read("GET /corrections", list_corrections)
   router.change("POST /children/:id/corrections", correct_child)
   router.change("POST /staff/:id/corrections", correct_adult)
+  router.change("POST /children/:id/birth_date", correct_birth_date)
 }
 
 data Correction is Json, Row {
@@ -31,6 +34,8 @@ data Correction is Json, Row {
   reason: Text,
   made_at: Moment,
   made_by: Int,
+  old_born_on: Date?,
+  new_born_on: Date?,
 }
 
 fn list_corrections(_: Director, paging: Paging) -> Page<Correction> {
@@ -91,12 +96,38 @@ fn correct(edit tx: Tx, director: Director, person: Person, new: NewCorrection) 
   Corrected { id, added: saved, shortages: reports.shortages(edit tx, office.turn.now).shortages }
 }
 
-fn note(edit tx: Tx, office: DirectorTurn, person: Person, reason: Str) -> Int {
+data NewBirthDate is Json { reason: Reason, born_on: Date }
+
+// The child's age is worked out from the new date at every moment, including past ones.
+fn correct_birth_date(
+  director: Director,
+  edit tx: Tx,
+  id: Int,
+  new: NewBirthDate,
+) -> Created<Corrected> {
+  office = access.take_director_turn(edit tx, director)
+  child = children.find(edit tx, id)
+  children.check_birth_date(new.born_on, office.turn.now)
+  correction_id = note(edit tx, office, Person.child(id), new.reason, child.born_on, new.born_on)
+  tx.must_change("update {office.children()} set born_on = {new.born_on} where id = {id}")
+  shortages = reports.shortages(edit tx, office.turn.now).shortages
+  Created(Corrected { id: correction_id, added: [], shortages })
+}
+
+fn note(
+  edit tx: Tx,
+  office: DirectorTurn,
+  person: Person,
+  reason: Str,
+  old_born_on: Date? = none,
+  new_born_on: Date? = none,
+) -> Int {
   row.required(tx.execute_one<Int>("""
-    insert into {office.corrections()} (child_id, staff_id, reason, made_at, made_by)
+    insert into {office.corrections()}
+      (child_id, staff_id, reason, made_at, made_by, old_born_on, new_born_on)
     values (
       {person.id_as(:child)}, {person.id_as(:adult)}, {reason}, {office.turn.now},
-      {office.turn.staff_id})
+      {office.turn.staff_id}, {old_born_on}, {new_born_on})
     returning id
     """))
 }

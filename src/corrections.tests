@@ -99,3 +99,16 @@ test "a correction has to be about the past of the person that it names" {
     expect outcome(amend("/children/99", [], [entry("09:30", :arrival, 1)])) == "404"
   })
 }
+
+test "a corrected birth date changes the ratio, and the old one is kept" {
+  with_open_center(open => {
+    for _ in 0..3 { _ = open.admit(center.toddler, open.ducks) }
+    unborn = director().post("/children/1/birth_date", `{"reason":"Typo","born_on":"2027-03-02"}`)
+    expect unborn.text_at("code") == "not_born"
+
+    corrected =
+      director().post("/children/1/birth_date", `{"reason":"Typo","born_on":"2026-09-01"}`)
+    expect corrected.int_at("shortages.0.youngest_months") == 6
+    expect director().get("/corrections").text_at("items.0.old_born_on") == center.toddler
+  })
+}

@@ -142,5 +142,9 @@ pub Migrations is db.Schema {
         create index entry_by_adult on entry (staff_id, at, id) where staff_id is not null
         """,
     ),
+    db.step(
+      "correct_birth_dates",
+      "alter table correction add old_born_on date, add new_born_on date",
+    ),
   ]
 }
