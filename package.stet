@@ -8,3 +8,7 @@ limits src/main.stet
   // One file says which rows a statement can reach. Plain SQL can reach any (stet doc POSTGRES).
   only src/access may use server/tables
   nobody may use db.unchecked
+
+  // An entry is saved only from an approved plan, or by a correction.
+  only src/entries may use src/access.Turn.entries
+  only src/corrections may use src/entries.add_past, src/entries.void
