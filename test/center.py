@@ -1,0 +1,51 @@
+"""Helpers for the scripts that run the built program."""
+import contextlib
+import json
+import os
+import subprocess
+import time
+import urllib.error
+import urllib.request
+
+DIRECTOR_TOKEN = "a-director-token-for-scripts"
+
+
+class Server:
+    def __init__(self, port):
+        self.url = f"http://127.0.0.1:{port}"
+
+    def call(self, method, path, body=None):
+        """Calls as the director, and returns the status and the JSON."""
+        data = None if body is None else json.dumps(body, separators=(",", ":")).encode()
+        headers = {"authorization": f"Bearer {DIRECTOR_TOKEN}", "content-type": "application/json"}
+        request = urllib.request.Request(self.url + path, data, headers, method=method)
+        try:
+            reply = urllib.request.urlopen(request, timeout=60)
+        except urllib.error.HTTPError as refusal:
+            reply = refusal
+        with reply:
+            return reply.status, json.loads(reply.read() or "null")
+
+    def must(self, method, path, body=None):
+        status, reply = self.call(method, path, body)
+        assert status < 300, (method, path, status, reply)
+        return reply
+
+
+@contextlib.contextmanager
+def running(port_offset=0):
+    port = int(os.environ["PORT"]) + port_offset
+    settings = {"PORT": str(port), "DIRECTOR_TOKEN": DIRECTOR_TOKEN, "TIME_ZONE": "America/Chicago"}
+    process = subprocess.Popen([os.environ["PROGRAM"]], env={**os.environ, **settings})
+    try:
+        server = Server(port)
+        for _ in range(600):
+            assert process.poll() is None, "the server stopped"
+            with contextlib.suppress(OSError):
+                urllib.request.urlopen(server.url + "/healthz", timeout=5).close()
+                break
+            time.sleep(0.1)
+        yield server
+    finally:
+        process.terminate()
+        process.wait()

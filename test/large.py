@@ -1,0 +1,59 @@
+#!/usr/bin/env python3
+"""Runs the largest requests that fit in a body, on a center with a long past."""
+import datetime
+import os
+import subprocess
+import time
+
+from center import running
+
+DAYS = int(os.environ.get("DAYS", 300))
+CHILDREN = 2500
+
+with running() as server:
+
+    def timed(label, method, path, body=None):
+        began = time.monotonic()
+        reply = server.must(method, path, body)
+        print(f"{label}: {(time.monotonic() - began) * 1000:.0f} ms")
+        return reply
+
+    # A hundred teachers have each worked a shift a day, and every child has arrived in room 1.
+    subprocess.run(["psql", "-q", "-v", "ON_ERROR_STOP=1", os.environ["DATABASE_URL"]], check=True, text=True, input=f"""
+        insert into room (name) values ('Ducks'), ('Bears');
+        insert into staff (name, role) select 'Teacher', 'teacher' from generate_series(1, 100);
+        insert into child (name, born_on) select repeat('n', 200), '2020-01-01' from generate_series(1, {CHILDREN});
+        insert into entry (staff_id, action, room_id, at, recorded_by)
+          select id, action, room_id, now() - day * interval '24 hours' + hour * interval '1 hour', 1
+          from staff, generate_series(1, {DAYS}) day,
+            (values ('arrival', 1, 0), ('departure', null, 8)) shift (action, room_id, hour);
+        insert into entry (staff_id, action, room_id, at, recorded_by)
+          select id, 'arrival', id % 2 + 1, now() - interval '1 hour', 1 from staff;
+        insert into entry (child_id, action, room_id, at, recorded_by)
+          select id, 'arrival', 1, now() - interval '1 hour', 1 from child;
+        analyze
+        """)
+
+    bands = [{"from_months": months, "children_per_adult": 99} for months in range(1450)]
+    assert timed("the largest table", "PUT", "/ratios", {"bands": bands})["shortages"] == []
+    timed("a break", "POST", "/staff/2/break_start")
+
+    moves = [{"id": child, "room_id": 2} for child in range(1, CHILDREN + 1)]
+    assert len(timed("the largest move", "POST", "/moves", {"children": moves})["entries"]) == CHILDREN
+    assert len(timed("a full room", "GET", "/rooms/2")["children"]) == CHILDREN
+
+    now = datetime.datetime.now(datetime.timezone.utc)
+
+    def ago(**span):
+        return (now - datetime.timedelta(**span)).strftime("%Y-%m-%dT%H:%M:%SZ")
+
+    assert len(timed("a past moment", "GET", f"/rooms/1/history?at={ago(days=DAYS, hours=-4)}")["adults"]) == 101
+
+    # This reaches from before a teacher's first shift to after her last.
+    added = [{"at": ago(minutes=30), "action": "departure"}]
+    for day in range(DAYS + 1, DAYS + 550):
+        added.append({"at": ago(days=day, hours=8), "action": "arrival", "room_id": 1})
+        added.append({"at": ago(days=day), "action": "departure"})
+    corrected = timed("the largest correction", "POST", "/staff/3/corrections", {"reason": "Paper records", "add": added})
+    assert len(corrected["added"]) == len(added)
+    assert len(timed("a page of entries", "GET", "/staff/3/entries")["items"]) == 200
