@@ -1,6 +1,6 @@
 import keys
 import tasks
-import server/scenarios { wait }
+import server/scenarios { move_clock, wait }
 import server/test_db
 import ./center { add_child, add_guardian, director, outcome, send, with_open_center }
 
@@ -180,5 +180,16 @@ test "one request can't send a person to two rooms" {
     twice = `{"staff":[{"id":2,"room_id":1},{"id":2,"room_id":2}]}`
     expect director().post("/moves", twice).text_at("error") == "Someone is named twice."
     expect outcome(director().post("/moves", `{}`)) == "400"
+  })
+}
+
+test "steps keep their order when the clock is set back" {
+  with_open_center(open => {
+    ada = open.admit(center.baby, open.ducks)
+    move_clock(0s - 2h)
+    expect outcome(open.ann.step("break_start")) == "short_of_adults"
+    expect outcome(send("/children/{ada}/move", open.bears)) == "201"
+    expect director().get("/rooms/{open.bears}").int_at("children.size") == 1
+    expect outcome(open.ann.step("break_start")) == "201"
   })
 }

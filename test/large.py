@@ -31,7 +31,7 @@ with running() as server:
           select id, 'arrival', id % 2 + 1, now() - interval '1 hour', 1 from staff;
         insert into entry (child_id, action, room_id, at, recorded_by)
           select id, 'arrival', 1, now() - interval '1 hour', 1 from child;
-        analyze
+        analyze staff, child, entry
         """)
 
     bands = [{"from_months": months, "children_per_adult": 99} for months in range(1450)]
