@@ -116,6 +116,16 @@ pub fn of_room(ratios: Ratios, parties: [Party], room_id: Int, when: When = :bef
 pub type Plan { ratios: Ratios, pub readonly parties: List<Party> }
   claim every party in @parties { party.can_step() }
 
+  // Only a pickup takes a child out of the rooms, and nobody arrives while they're in one.
+  claim every party in @parties {
+    if party.who is :child(_) {
+      party.step is none | some(:arrival(_) | :move(_) | :pickup(_))
+    }
+  }
+  claim every party in @parties {
+    if party.step is some(:arrival(_)) { party.place == :away }
+  }
+
   // A room that an adult leaves, or that a child enters, has enough adults afterward.
   claim every party in @parties {
     every room_id: Int {
