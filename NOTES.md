@@ -20,3 +20,27 @@
 5. The director is told who really was in a room at a past moment, and the ratio that applied then.
    No entry is ever erased or rewritten.
 6. Only a director changes the ratios, the guardians, the staff or the past.
+
+## Other rules
+- An arrival at a full room is refused, like a move. Bring in another adult or choose another room.
+- A pickup is never refused because of a ratio.
+- A director counts as an adult while recorded in a room. Someone on a break counts nowhere, and may
+  come back to any room or go home.
+- A step is recorded at the server's time. Only a correction can give another, and never a future one.
+- Recorded time never runs backward. If the clock is set back, it stands almost still until the
+  clock catches up, so a clock that was wrongly far ahead leaves times and ages ahead until then.
+- Nobody is signed out at closing time. Someone whose departure or pickup was forgotten still counts
+  as present until it's recorded, and so does someone whose token is revoked.
+- Age is in whole months. If a month lacks the day of birth, the child grows older on the 1st of the
+  next.
+- A ratio table applies from the moment it's set, and can't be backdated. It's taken even if it
+  leaves rooms short, and the reply lists them. No child can arrive before there is one.
+- A correction has to leave the person's entries in an order that could have happened. Voiding a
+  child's arrival takes them out of the room with no pickup, since it says that they never came.
+- An authorization can't be backdated, so a correction can't record a pickup by someone who wasn't
+  authorized at its time.
+- A corrected birth date also changes the ages and ratios that are reported for the past. Names are
+  shown as they are now.
+- People and rooms are never deleted, and a role never changes.
+- A name has up to 200 characters, a reason up to 2,000, a request's body up to 64 KiB, and a page
+  up to 200 items. No two rooms have the same name.

@@ -1,3 +1,98 @@
 # Classroom Ratio and Pickup Desk
 
-An HTTP service on Postgres that tracks who is in each room of a child care center.
+An HTTP service on Postgres that tracks who is in each room of a child care center. It refuses a
+break or a move that would leave a room short of adults, releases a child only to an authorized
+guardian, and tells the director who was where at any past moment.
+
+## Running it
+
+Postgres 14 or later has to be installed. This builds the service, and serves it at
+http://127.0.0.1:8080 on a development database:
+
+    export DIRECTOR_TOKEN=$(openssl rand -hex 16) TIME_ZONE=America/Chicago
+    stet run
+
+DIRECTOR_TOKEN signs in the first director, who is staff member 1. TIME_ZONE says at which midnight
+children grow older. In production, also set DATABASE_URL, and HOST, PORT and HOSTS (the names that
+it answers to) as needed. Several copies can share one database.
+
+With the same DIRECTOR_TOKEN in another shell:
+
+    call() { curl -s -X "$1" "127.0.0.1:8080$2" -H "Authorization: Bearer $DIRECTOR_TOKEN" --json "${3:-}"; echo; }
+    call PUT /ratios '{"bands": [{"from_months": 0, "children_per_adult": 4}, {"from_months": 18, "children_per_adult": 6}]}'
+    call POST /rooms '{"name": "Ducks"}'
+    call POST /staff '{"name": "Ann", "role": "teacher"}'
+    call POST /staff/2/token                          # Ann's own token, shown once
+    call POST /children '{"name": "Ada", "born_on": "2026-06-01"}'
+    call POST /guardians '{"name": "Mae"}'
+    call PUT /children/1/guardians/1
+    call POST /staff/2/arrival '{"room_id": 1}'
+    call POST /children/1/arrival '{"room_id": 1}'
+    call POST /staff/2/break_start                    # 409: Ann is the only adult
+    call POST /children/1/pickup '{"guardian_id": 1}'
+    call POST /children/1/corrections '{"reason": "Ada is still here", "void": [3]}'
+    sleep 1; call GET "/rooms/1/history?at=$(date -u +%FT%TZ)"
+
+## Routes
+
+Any teacher or director may call these. A teacher records any child's steps, but no other adult's.
+
+| Route | Body, or what it shows |
+|-|-|
+| `POST /children/:id/arrival`, `/move` | `{room_id}` |
+| `POST /children/:id/pickup` | `{guardian_id}` |
+| `POST /staff/:id/arrival`, `/move`, `/break_end` | `{room_id}` |
+| `POST /staff/:id/break_start`, `/departure` | No body |
+| `POST /moves` | `{children: [{id, room_id}], staff: [{id, room_id}]}`. All move together, or nobody does |
+| `GET /rooms/:id` | Who is in it now, and its ratio |
+| `GET /shortages` | The rooms that lack adults now |
+| `GET /children/:id/guardians` | Who may pick the child up now |
+| `GET /me`, `/ratios`, `/rooms`, `/staff`, `/children`, `/guardians` | The caller, the table in force, and the lists |
+
+Only a director may call these.
+
+| Route | Body, or what it shows |
+|-|-|
+| `PUT /ratios` | `{bands: [{from_months, children_per_adult}]}`. A band lasts until the next begins |
+| `POST /rooms`, `/guardians` | `{name}` |
+| `POST /children` | `{name, born_on}` |
+| `POST /staff` | `{name, role}`, where the role is `teacher` or `director` |
+| `PATCH /rooms/:id`, `/guardians/:id`, `/children/:id`, `/staff/:id` | `{name}` |
+| `POST`, `DELETE /staff/:id/token` | Replaces or revokes their token |
+| `PUT`, `DELETE /children/:id/guardians/:guardian_id` | Authorizes the guardian, or revokes that |
+| `GET /rooms/:id/history?at=TIME` | Who was in it then, and the ratio that applied. Send an RFC 3339 time, with `%2B` for a plus |
+| `GET /children/:id/entries`, `/staff/:id/entries` | Their entries, newest first, with the voided ones |
+| `POST /children/:id/corrections`, `/staff/:id/corrections` | `{reason, void: [entry ids], add: [{at, action, room_id or guardian_id}]}`. An action is named as its route is |
+| `POST /children/:id/birth_date` | `{reason, born_on}` |
+| `GET /corrections` | Who made each correction, when and why |
+
+A list has `items` and, if there are more, a `next` to send back as `?after=`. A write that's sent
+again with the same `idempotency-key` header is done once, apart from replacing a token.
+`GET /healthz` needs no token.
+
+A refused step gets 409, with the reason in `error` and one of these in `code`: `short_of_adults`,
+`no_ratio` (the table has no band for a child that young), `not_authorized`, or `out_of_place` (the
+step can't start from where the person is). A correction can also get `same_moment` or
+`no_such_entry`. NOTES.md has the finer rules.
+
+## What's proved, and what isn't
+
+**Proved,** given the table, and each person's age and place:
+- After approved steps, a room that an adult left or a child entered has enough adults, and no room
+  that had enough becomes short. Steps that can start from where each person is are refused only if
+  such a room would lack adults.
+- The youngest child sets a room's limit, by the band for their age. A room counts as covered exactly
+  when every child in it is within the ratio for their own age.
+- No approved step takes a child out of the rooms but a pickup, and nobody arrives while in a room.
+
+Reading those places and the table from the database, working out ages, where each kind of step leads,
+and saving the approved steps are only tested, partly against a plain model of the spec.
+
+**Checked by the database on every write:**
+- A pickup names a guardian who was authorized for that child at its time.
+- Nobody has two entries in force for one moment, so nobody is in two rooms.
+- Entries, corrections and ratio tables are never deleted or changed, apart from voiding an entry.
+
+**Only tested:** that simultaneous requests take turns, even across two copies of the server; who may
+call each route; the answers about the past; corrections; and a pickup that's sent again after a
+crash or a lost reply.
