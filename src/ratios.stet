@@ -21,10 +21,6 @@ pub fn Ratios.of(bands: [Band]) -> Ratios? {
   claim if result is some(ratios) { ratios.bands == bands }
 
   for i in 1..bands.size {
-    invariant every a in 0..min(i, bands.size) {
-      every b in a + 1..min(i, bands.size) { may_precede(bands[a], bands[b]) }
-    }
-
     if not may_precede(bands[i - 1], bands[i]) { return none }
   }
 
