@@ -108,3 +108,7 @@ pub fn outcome(reply: Reply) -> Text {
 pub fn moment_of(entry: Reply) -> Moment {
   time.parse(entry.text_at("at")) else panic("it's a time")
 }
+
+pub fn ids_in(reply: Reply, list: Str) -> List<Int> {
+  List.filled_by(reply.int_at("{list}.size"), i => reply.int_at("{list}.{i}.id"))
+}

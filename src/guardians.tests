@@ -1,6 +1,6 @@
 import keys
 import server/scenarios
-import ./center { add_child, add_guardian, director, with_server }
+import ./center { add_child, add_guardian, director, outcome, send, with_open_center, with_server }
 
 with scenarios
 with Keys, keys.KeyChecks = center.fake_keys()
@@ -31,5 +31,35 @@ test "an unknown child or guardian gets 404" {
     expect director().put("/children/{ada}/guardians/99", "").status() == 404
     expect director().put("/children/99/guardians/{mae}", "").status() == 404
     expect director().get("/children/99/guardians").status() == 404
+  })
+}
+
+test "revoking a guardian for one child changes nothing for siblings or for other guardians" {
+  with_open_center(open => {
+    // The middle child and the middle guardian each have a neighbor on both sides.
+    siblings = List.filled_by(3, _ => add_child("Kid", center.toddler))
+    family = ["Mae", "Lee", "Sam"].map(name => add_guardian(name, siblings[0]))
+    for child in siblings[1..] {
+      for guardian in family {
+        expect director().put("/children/{child}/guardians/{guardian}", "").status() == 204
+      }
+    }
+
+    revoked = (siblings[1], family[1])
+    expect director().delete("/children/{revoked.0}/guardians/{revoked.1}").status() == 204
+
+    for child in siblings {
+      allowed = family.filter(guardian => (child, guardian) != revoked)
+      expect center.ids_in(director().get("/children/{child}/guardians"), "items") == allowed
+      for guardian in family {
+        expect outcome(send("/children/{child}/arrival", open.ducks)) == "201"
+        if allowed.has(guardian) {
+          expect outcome(open.ann.release(child, guardian)) == "201"
+        } else {
+          expect outcome(open.ann.release(child, guardian)) == "not_authorized"
+          expect outcome(open.ann.release(child, allowed[0])) == "201"
+        }
+      }
+    }
   })
 }

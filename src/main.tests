@@ -2,7 +2,7 @@
 import json
 import keys
 import server/scenarios { Reply, kill, start, wait }
-import ./center { add_child, add_guardian, director, outcome, send, with_open_center }
+import ./center { add_child, add_guardian, director, ids_in, outcome, send, with_open_center }
 
 with scenarios
 with Keys, keys.KeyChecks = center.fake_keys()
@@ -135,10 +135,6 @@ fn Model.play(edit self, event: Event) {
       start([])
     }
   }
-}
-
-fn ids_in(report: Reply, list: Str) -> List<Int> {
-  List.filled_by(report.int_at("{list}.size"), i => report.int_at("{list}.{i}.id"))
 }
 
 fn Model.expect_report(self, room_id: Int, report: Reply) {
