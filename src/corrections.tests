@@ -2,6 +2,7 @@ import keys
 import time
 import server/scenarios { Reply, wait }
 import ./center { add_guardian, director, outcome, send, with_open_center }
+import ./story { Deed, Line }
 
 with scenarios
 with Keys, keys.KeyChecks = center.fake_keys()
@@ -110,5 +111,89 @@ test "a corrected birth date changes the ratio, and the old one is kept" {
       director().post("/children/1/birth_date", `{"reason":"Typo","born_on":"2026-09-01"}`)
     expect corrected.int_at("shortages.0.youngest_months") == 6
     expect director().get("/corrections").text_at("items.0.old_born_on") == center.toddler
+  })
+}
+
+test "a correction is checked against the entries next to it, and not the first or the last" {
+  with_open_center(open => {
+    ann = "/staff/{open.ann.id}"
+    morning = [
+      entry("05:00", :arrival, open.ducks),
+      entry("06:00", :move, open.bears),
+      entry("07:00", :break_start),
+      entry("08:00", :departure),
+    ]
+    expect outcome(amend(ann, [], morning)) == "201"
+
+    // At 06:30 she was with the Bears, and her break and her 09:00 arrival were still to come.
+    expect outcome(amend(ann, [], [entry("06:30", :move, open.bears)])) == "out_of_place"
+    expect outcome(amend(ann, [], [entry("06:30", :departure)])) == "out_of_place"
+    expect outcome(amend(ann, [], [entry("06:30", :move, open.ducks)])) == "201"
+  })
+}
+
+// ## Every small correction to one day
+
+const deeds: List<Deed> = [
+  :arrival(1),
+  :arrival(2),
+  :move(1),
+  :move(2),
+  :break_start,
+  :break_end(1),
+  :break_end(2),
+  :departure,
+  :pickup(1),
+]
+
+const child_day: List<Deed> = [:arrival(1), :move(2), :pickup(1), :arrival(2), :move(1)]
+const adult_day: List<Deed> = [:arrival(1), :break_start, :break_end(2), :departure, :arrival(1)]
+
+// Expects the verdict that the whole record would get, and then puts the record back as it was.
+fn try_out(whose: Str, edit lines: List<Line>, void: [Line], add: [Line]) {
+  kept = lines.filter(line => not void.has(line))
+  expected = story.fault(whose.starts_with("/children"), kept + add) else "201"
+  expect outcome(story.correct(whose, edit lines, void, add)) == expected
+  if expected == "201" {
+    added = lines.filter(line => not kept.has(line))
+    expect outcome(story.correct(whose, edit lines, added, void)) == "201"
+  }
+}
+
+test "a correction is taken exactly when the person's whole record would still make sense" {
+  set_time_limit(2m)
+  (whose, day) = each(("/children/1", child_day), ("/staff/1", adult_day))
+  with_open_center(_ => {
+    _ = add_guardian("Mae", center.add_child("Ada", center.baby))
+    opening = center.moment_of(director().get("/rooms/1"))
+    wait(12h)
+
+    // The day's entries are at the even hours, so an odd one falls before, between or after them.
+    var lines = List<Line>()
+    written = List.filled_by(day.size, i => Line { at: opening + 2h * (i + 1), deed: day[i] })
+    expect outcome(story.correct(whose, edit lines, [], written)) == "201"
+
+    for hour in 1..=11 {
+      for deed in deeds {
+        try_out(whose, edit lines, [], [Line { at: opening + 1h * hour, deed }])
+      }
+    }
+
+    for i in 0..day.size {
+      for j in i..day.size {
+        void = if i == j { lines[i..i + 1] } else { [lines[i], lines[j]] }
+        try_out(whose, edit lines, copy void, [])
+      }
+
+      for hour in 1..=11 {
+        wrong = copy lines[i]
+        try_out(whose, edit lines, [wrong], [Line { at: opening + 1h * hour, deed: wrong.deed }])
+      }
+
+      for deed in deeds {
+        wrong = copy lines[i]
+        try_out(whose, edit lines, [wrong], [Line { at: wrong.at, deed }])
+      }
+    }
   })
 }
