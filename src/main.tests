@@ -1,8 +1,10 @@
 // Tests of the whole service.
 import json
 import keys
-import server/scenarios { Reply, kill, start, wait }
-import ./center { add_child, add_guardian, director, ids_in, outcome, send, with_open_center }
+import time
+import server/scenarios { Reply, kill, move_clock, start, wait }
+import ./center { add_child, director, ids_in, outcome, with_open_center }
+import ./story { Deed, Line }
 
 with scenarios
 with Keys, keys.KeyChecks = center.fake_keys()
@@ -10,163 +12,324 @@ with Keys, keys.KeyChecks = center.fake_keys()
 // ## A model
 // It's written from the spec's words, and calls none of the service's rules.
 
-// A child's guardian has the same id as the child.
-table Someone | id: Int | months: Int? {
-  baby        | 1       | 6
-  toddler     | 2       | 24
-  twin        | 3       | 24
-  eldest      | 4       | 36
+// The climber turns one on the second day.
+table Someone | id: Int | born_on: Str? {
+  baby        | 1       | "2026-09-01"
+  toddler     | 2       | "2025-03-01"
+  twin        | 3       | "2025-03-01"
+  eldest      | 4       | "2024-03-01"
+  climber     | 5       | "2026-03-02"
   ann         | 2       | none
   bo          | 3       | none
 }
 
+// The twin's birth date can be corrected to this, and back again.
+const younger_twin: Str = "2026-03-03"
+
+fn Someone.is_child(self) -> Bool { @born_on is not none }
+
+fn Someone.path(self) -> Text {
+  if @is_child() { "/children/{@id}" } else { "/staff/{@id}" }
+}
+
 type RoomId = Int where 1 <= it <= 2
 type GuardianId = Int where 1 <= it <= 4
+type ChildId = Int where 1 <= it <= 5
+
+// Counts back from the latest entry or moment, and wraps around.
+type Back = Int where 0 <= it <= 7
+
+// An adult who leaves takes a break, and a child is picked up.
+type Aim = go(RoomId) | leave(GuardianId) | depart
 
 type Event =
-  | go(Someone, RoomId)
+  | step(Someone, Aim)
   | everyone_goes(RoomId)
-  | leave(Someone, GuardianId)
-  | toggle_guardian(GuardianId)
+  | correct(Someone, void: Back?, add: (Back, Aim)?)
+  | toggle_guardian(ChildId, GuardianId)
   | toggle_table
+  | toggle_birth_date
+  | hours_pass
   | crash
 
-type Events = List<Event> where it.size <= 16
+// At most 24 events can't reach April, so each child has at most one more month to complete.
+type Events = List<Event> where it.size <= 24
 
-data Model { rooms: Map<Someone, Int>, revoked: Set<Int> = Set(), is_strict: Bool = false }
+data Model {
+  records: Map<Someone, List<Line>>,
+  moments: List<Moment>,  // There's one before each event, and the last is the present.
 
-fn Model.in_room(self, room_id: Int) -> List<Someone> {
-  Someone.all.filter(one => @rooms.get(one) == room_id)
+  // When each setting was switched. It's on after an odd number of switches.
+  permits: Map<(Int, Int), List<Moment>> = Map(),
+  strict_table: List<Moment> = [],
+  is_twin_younger: Bool = false,
 }
 
-fn Model.limit(self, room_id: Int) -> Int? {
-  youngest = try @in_room(room_id).filter_map(one => one.months).min()
-  (if youngest < 12 { 2 } else { 3 }) - if @is_strict { 1 } else { 0 }
+fn is_on(switches: [Moment], at: Moment) -> Bool { switches.count(each => each <= at) % 2 == 1 }
+
+fn Model.now(self) -> Moment { @moments[@moments.size - 1] }
+
+// Stands for the time of the event that's being played.
+fn Model.soon(self) -> Moment { @now() + 1us }
+
+fn Model.last_deed(self, one: Someone, at: Moment) -> Deed {
+  @records[one].last_where(line => line.at <= at)?.deed else :departure
 }
 
-fn Model.is_short(self, room_id: Int) -> Bool {
-  limit = @limit(room_id) else return false
-  here = @in_room(room_id)
-  here.count(one => one.months is not none) > limit * here.count(one => one.months is none)
+fn Model.in_room(self, room_id: Int, at: Moment) -> List<Someone> {
+  Someone.all.filter(one => @last_deed(one, at).room_id() == room_id)
 }
 
-// Takes on `next` unless it has a short room that lost an adult or gained a child.
-fn Model.attempt(edit self, next: Model) -> Text {
-  for room_id in 1..=2 {
-    (was, will_be) = (@in_room(room_id), next.in_room(room_id))
-    is_strained = was.any(one => one.months is none and not will_be.has(one))
-      or will_be.any(one => one.months is not none and not was.has(one))
-    if is_strained and next.is_short(room_id) { return "short_of_adults" }
+fn Model.months(self, one: Someone, at: Moment) -> Int? {
+  born_on = if one == :twin and @is_twin_younger { younger_twin } else { try one.born_on }
+  [year, month, day] = born_on.split('-').map(part => part.to_int() else panic("it's a number"))
+    else panic("it's a date")
+  midnight = time.parse("2027-03-{day.zero_pad(2)}T00:00:00-06:00") else panic("it's a time")
+  (2027 - year) * 12 + 3 - month - if at < midnight { 1 } else { 0 }
+}
+
+fn Model.limit(self, room_id: Int, at: Moment) -> Int? {
+  youngest = try @in_room(room_id, at).filter_map(one => @months(one, at)).min()
+  (if youngest < 12 { 2 } else { 3 }) - if is_on(@strict_table, at) { 1 } else { 0 }
+}
+
+fn Model.is_short(self, room_id: Int, at: Moment) -> Bool {
+  limit = @limit(room_id, at) else return false
+  here = @in_room(room_id, at)
+  here.count(one => one.is_child()) > limit * here.count(one => not one.is_child())
+}
+
+fn Model.is_authorized(self, one: Someone, line: Line) -> Bool {
+  :pickup(guardian_id) = line.deed else return true
+  is_on(@permits.get((one.id, guardian_id)) else [], line.at)
+}
+
+fn deed_for(one: Someone, last: Deed, aim: Aim) -> Deed {
+  match aim {
+    :go(room_id) if last.room_id() is not none => :move(room_id)
+    :go(room_id) => if last is :break_start { :break_end(room_id) } else { :arrival(room_id) }
+    :leave(guardian_id) => if one.is_child() { :pickup(guardian_id) } else { :break_start }
+    :depart => if one.is_child() { :pickup(1) } else { :departure }
+  }
+}
+
+// What the service should answer if these people all did this now.
+fn Model.verdict(self, people: [Someone], deed: Deed) -> Text {
+  line = Line { at: @soon(), deed }
+  var next = copy self
+  for one in people {
+    next.records[one].push(line)
+    if story.fault(one.is_child(), next.records[one]) is some(code) { return code }
+    if not @is_authorized(one, line) { return "not_authorized" }
   }
 
-  self = next
+  for room_id in 1..=2 {
+    (was, will_be) = (@in_room(room_id, line.at), next.in_room(room_id, line.at))
+    is_strained = was.any(one => not one.is_child() and not will_be.has(one))
+      or will_be.any(one => one.is_child() and not was.has(one))
+    if is_strained and next.is_short(room_id, line.at) { return "short_of_adults" }
+  }
+
   "201"
 }
 
-fn Someone.path(self) -> Text {
-  if @months is none { "/staff/{@id}" } else { "/children/{@id}" }
+// ## Playing an event
+// Each of these calls the service, and expects what the model makes of it.
+
+fn Model.step(edit self, one: Someone, aim: Aim) {
+  deed = deed_for(one, @last_deed(one, @now()), aim)
+  body = if deed is :pickup(guardian_id) {
+    json.object().put("guardian_id", guardian_id).finish()
+  } else {
+    deed.room_id().map(id => center.to_room(id)) else ""
+  }
+
+  reply = director().post("{one.path()}/{deed.action()}", body)
+  expect outcome(reply) == @verdict([one], deed)
+  if reply.status() == 201 {
+    @records[one].push(Line { at: center.moment_of(reply), deed, id: reply.int_at("id") })
+  }
 }
 
 data Move is json.Json { id: Int, room_id: Int }
+data Moved is json.Json { entries: List<MovedOne> }
+data MovedOne is json.Json { id: Int, at: Moment, child_id: Int?, staff_id: Int? }
 
-fn move_together(movers: [Someone], room_id: Int) -> Reply {
-  kids = movers.filter(one => one.months is not none).map(one => Move { id: one.id, room_id })
-  adults = movers.filter(one => one.months is none).map(one => Move { id: one.id, room_id })
-  director().post("/moves", json.object().put("children", kids).put("staff", adults).finish())
+fn Model.everyone_goes(edit self, room_id: Int) {
+  movers = @in_room(3 - room_id, @now())
+  kids = movers.filter(one => one.is_child()).map(one => Move { id: one.id, room_id })
+  adults = movers.filter(one => not one.is_child()).map(one => Move { id: one.id, room_id })
+  reply =
+    director().post("/moves", json.object().put("children", kids).put("staff", adults).finish())
+  expect outcome(reply) == if movers.is_empty() { "400" } else { @verdict(movers, :move(room_id)) }
+  if reply.status() != 201 { return }
+
+  saved = json.decode<Moved>(reply.body).entries
+  expect saved.size == movers.size
+  for one in movers {
+    entry = saved.first_where(
+      each => one.id == if one.is_child() { each.child_id } else { each.staff_id }
+    ) else panic("everyone who moved has an entry")
+    @records[one].push(Line { at: entry.at, deed: :move(room_id), id: entry.id })
+  }
 }
 
-// Sends the event to the service, and expects what the model makes of it.
+fn pick<T: Copy>(items: [T], back: Back) -> T { items[items.size - 1 - back % items.size] }
+
+fn Model.correct(edit self, one: Someone, to_void: Back?, to_add: (Back, Aim)?) {
+  var void = List<Line>(), add = List<Line>()
+  if to_void is some(back) and not @records[one].is_empty() { void.push(pick(@records[one], back)) }
+
+  var kept = copy self
+  kept.records[one].retain(line => not void.has(line))
+  if to_add is some((back, aim)) {
+    at = pick(@moments, back)
+    add.push(Line { at, deed: deed_for(one, kept.last_deed(one, at), aim) })
+  }
+
+  expected = if void.is_empty() and add.is_empty() {
+    "400"
+  } else if story.fault(one.is_child(), kept.records[one] + add) is some(code) {
+    code
+  } else if add.all(line => @is_authorized(one, line)) {
+    "201"
+  } else {
+    "not_authorized"
+  }
+
+  reply = story.correct(one.path(), edit @records[one], void, add)
+  expect outcome(reply) == expected
+  if reply.status() == 201 { @expect_shortages(reply) }
+}
+
+fn Model.toggle_guardian(edit self, child_id: Int, guardian_id: Int) {
+  soon = @soon()
+  path = "/children/{child_id}/guardians/{guardian_id}"
+  edit switches = @permits.get_or_insert((child_id, guardian_id), [])
+  switches.push(soon)
+  reply = if is_on(switches, soon) { director().put(path, "") } else { director().delete(path) }
+  expect reply.status() == 204
+}
+
 fn Model.play(edit self, event: Event) {
-  var next = copy self
   match event {
-    :go(one, room_id) => {
-      action = if @rooms.has(one) {
-        "move"
-      } else if one.months is none {
-        "break_end"
-      } else {
-        "arrival"
-      }
-
-      next.rooms[one] = room_id
-      expected = if @rooms.get(one) == room_id { "out_of_place" } else { @attempt(next) }
-      expect outcome(send("{one.path()}/{action}", room_id)) == expected
-    }
-    :everyone_goes(room_id) => {
-      movers = @in_room(3 - room_id)
-      for one in movers { next.rooms[one] = room_id }
-      expected = if movers.is_empty() { "400" } else { @attempt(next) }
-      expect outcome(move_together(movers, room_id)) == expected
-    }
-    :leave(one, guardian_id) => {
-      _ = next.rooms.swap_remove(one)
-      is_child = one.months is not none
-      expected = if not @rooms.has(one) {
-        "out_of_place"
-      } else if is_child and (guardian_id != one.id or @revoked.has(guardian_id)) {
-        "not_authorized"
-      } else {
-        @attempt(next)
-      }
-
-      body = json.object().put("guardian_id", guardian_id).finish()
-      reply = if is_child {
-        director().post("{one.path()}/pickup", body)
-      } else {
-        director().post("{one.path()}/break_start", "")
-      }
-
-      expect outcome(reply) == expected
-    }
-    :toggle_guardian(id) => if @revoked.has(id) {
-      _ = @revoked.swap_remove(id)
-      expect director().put("/children/{id}/guardians/{id}", "").status() == 204
-    } else {
-      @revoked.add(id)
-      expect director().delete("/children/{id}/guardians/{id}").status() == 204
-    }
+    :step(one, aim) => @step(one, aim)
+    :everyone_goes(room_id) => @everyone_goes(room_id)
+    :correct(one, void, add) => @correct(one, void, add)
+    :toggle_guardian(child_id, guardian_id) => @toggle_guardian(child_id, guardian_id)
     :toggle_table => {
-      @is_strict = not @is_strict
-      set = center.set_ratios(if @is_strict { [(0, 1), (12, 2)] } else { [(0, 2), (12, 3)] })
-      expect set.int_at("shortages.size") == [1, 2].count(room_id => @is_short(room_id))
+      @strict_table.push(@soon())
+      is_strict = is_on(@strict_table, @soon())
+      @expect_shortages(
+        center.set_ratios(if is_strict { [(0, 1), (12, 2)] } else { [(0, 2), (12, 3)] })
+      )
     }
+    :toggle_birth_date => {
+      @is_twin_younger = not @is_twin_younger
+      born_on = if @is_twin_younger { younger_twin } else { center.toddler }
+      body = json.object().put("reason", "A slip").put("born_on", born_on).finish()
+      @expect_shortages(director().post("{Someone.twin.path()}/birth_date", body))
+    }
+    // The first of these ends at 21:00, when it's already the next day in UTC.
+    :hours_pass => move_clock(18h)
     :crash => {
       kill()
       start([])
     }
   }
+
+  @moments.push(next_moment())
 }
 
-fn Model.expect_report(self, room_id: Int, report: Reply) {
-  here = @in_room(room_id)
-  expect ids_in(report, "children") == here.filter(one => one.months is not none).map(one => one.id)
-  expect ids_in(report, "adults") == here.filter(one => one.months is none).map(one => one.id)
-  expect report.json_at("ratio.children_per_adult") == json.encode(@limit(room_id))
-  expect report.text_at("ratio.status") == if @is_short(room_id) { "short" } else { "covered" }
+fn next_moment() -> Moment {
+  wait(1s)
+  center.moment_of(director().get("/rooms/1"))
+}
+
+fn Model.expect_shortages(self, reply: Reply) {
+  listed =
+    List.filled_by(reply.int_at("shortages.size"), i => reply.int_at("shortages.{i}.room_id"))
+  expect listed == [1, 2].filter(room_id => @is_short(room_id, @soon()))
+}
+
+fn Model.expect_history(self, room_id: Int, at: Moment) {
+  report = director().get("/rooms/{room_id}/history?at={at}")
+  here = @in_room(room_id, at)
+  expect ids_in(report, "children") == here.filter(one => one.is_child()).map(one => one.id)
+  expect ids_in(report, "adults") == here.filter(one => not one.is_child()).map(one => one.id)
+  for i, months in here.filter_map(one => @months(one, at)) {
+    expect report.int_at("children.{i}.age_months") == months
+  }
+
+  expect report.json_at("ratio.children_per_adult") == json.encode(@limit(room_id, at))
+  expect report.text_at("ratio.status") == if @is_short(room_id, at) { "short" } else { "covered" }
+}
+
+// Every child begins with the first two guardians. Nobody has the other two yet.
+fn open_model() -> Model {
+  var records = Map.of(Someone.all, one => (one, List<Line>()))
+  for (one, room_id) in [(Someone.ann, 1), (Someone.bo, 2)] {
+    arrival = director().get("{one.path()}/entries")
+    at = time.parse(arrival.text_at("items.0.at")) else panic("it's a time")
+    records[one].push(Line { at, deed: :arrival(room_id), id: arrival.int_at("items.0.id") })
+  }
+
+  for born_on in Someone.all.filter_map(one => one.born_on) { _ = add_child("Kid", born_on) }
+  for _ in 1..=4 { _ = director().post("/guardians", `{"name":"Mae"}`) }
+  var model = Model { records, moments: [next_moment()] }
+  for child_id in 1..=5 {
+    for guardian_id in 1..=2 { model.toggle_guardian(child_id, guardian_id) }
+  }
+
+  model.moments.push(next_moment())
+  model
+}
+
+fn play_all(events: [Event]) {
+  with_open_center(_ => {
+    var model = open_model()
+    opening: List<Event> = [:step(:baby, :go(1)), :step(:toddler, :go(2)), :step(:twin, :go(2))]
+    for event in opening + events { model.play(event) }
+
+    for at in model.moments {
+      for room_id in 1..=2 { model.expect_history(room_id, at) }
+    }
+  })
 }
 
 test "the service agrees with the model after each event, and about each past moment" (
   events: Events,
 ) {
   set_time_limit(5m)
-  with_open_center(_ => {
-    for born_on in [center.baby, center.toddler, center.toddler, "2024-03-01"] {
-      _ = add_guardian("Mae", add_child("Kid", born_on))
-    }
+  play_all(events)
+}
 
-    var model = Model { rooms: Map.of_pairs([(Someone.ann, 1), (Someone.bo, 2)]) }
-    var past = List<(Moment, Model)>()
-    opening: List<Event> = [:go(:baby, 1), :go(:toddler, 2), :go(:twin, 2)]
-    for event in opening + events {
-      model.play(event)
-      wait(1s)
-      past.push((center.moment_of(director().get("/rooms/1")), model))
-    }
-
-    for (at, then) in past {
-      for room_id in 1..=2 {
-        then.expect_report(room_id, director().get("/rooms/{room_id}/history?at={at}"))
-      }
-    }
-  })
+// Generated events seldom build on each other like this.
+test "the service agrees with the model over three days of birthdays and corrections" {
+  play_all([
+    :step(:climber, :go(2)),  // Refused, as he's 11 months old.
+    :hours_pass,
+    :step(:climber, :go(2)),  // Still refused.
+    :hours_pass,
+    :step(:climber, :go(2)),
+    :toggle_birth_date,  // The twin is now 11 months old, so the Bears are short.
+    :step(:ann, :depart),
+    :step(:baby, :leave(2)),
+    :step(:ann, :depart),
+    :toggle_guardian(1, 2),
+    :correct(:baby, void: 0, add: (0, :leave(2))),  // That guardian had been revoked by then.
+    :correct(:baby, void: 0, add: (4, :leave(2))),
+    :correct(:ann, void: none, add: (7, :go(2))),
+    :correct(:ann, void: 2, add: none),  // Her move can't be her first entry.
+    :step(:bo, :leave(1)),
+    :hours_pass,  // The twin turns one, and the Bears have enough adults again.
+    :step(:ann, :go(2)),
+    :step(:bo, :leave(1)),
+    :step(:bo, :depart),
+    :toggle_table,
+    :correct(:bo, void: 0, add: none),
+    :crash,
+    :step(:bo, :go(2)),
+    :everyone_goes(1),
+  ])
 }
