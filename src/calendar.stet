@@ -11,3 +11,23 @@ pub fn zone_from_settings() -> Zone {
 }
 
 pub fn day_of(moment: Moment) -> Date { settings.Given<Zone>.get().to_local(moment).date }
+
+pub fn age_in_months(born_on: Date, day: Date) -> Int {
+  // A month is complete once the day of birth has come. If the month lacks that day, it never does,
+  // so the child grows older on the 1st of the next.
+  claim if born_on <= day {
+    result
+      == (day.year - born_on.year) * 12
+        + day.month
+        - born_on.month
+        - if day.day < born_on.day { 1 } else { 0 }
+  }
+
+  born_on.months_until(day)
+}
+
+// With `ratios.older_is_never_stricter`, this is why a birthday can't tighten a child's ratio.
+pub proof fn nobody_grows_younger(born_on: Date, day: Date, later: Date) {
+  require born_on <= day <= later
+  claim 0 <= age_in_months(born_on, day) <= age_in_months(born_on, later)
+}

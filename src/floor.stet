@@ -42,7 +42,12 @@ pub fn occupants(edit tx: Tx, at: Moment, also: [Person] = []) -> List<Occupant>
 
   day = calendar.day_of(at)
   found.map(one => {
-    who: Who = if one.born_on is some(born_on) { :child(born_on.months_until(day)) } else { :adult }
+    who: Who = if one.born_on is some(born_on) {
+      :child(calendar.age_in_months(born_on, day))
+    } else {
+      :adult
+    }
+
     Occupant { name: one.name, party: Party { id: one.id, who, place: one.place() } }
   })
 }

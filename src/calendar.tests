@@ -1,0 +1,54 @@
+import keys
+import time
+import server/scenarios { day, move_clock }
+import ./center { add_child, director, outcome, send, with_open_center }
+import ./story { Line }
+
+with scenarios
+with Keys, keys.KeyChecks = center.fake_keys()
+
+test "a child whose day of birth is missing from a month grows older on the 1st of the next" {
+  with_open_center(open => {
+    for (born_on, midnight_text, months) in [
+      ("2023-01-28", "2023-02-28T00:00:00-06:00", 1),
+      ("2023-01-29", "2023-03-01T00:00:00-06:00", 1),
+      ("2023-01-30", "2023-03-01T00:00:00-06:00", 1),
+      ("2023-01-31", "2023-03-01T00:00:00-06:00", 1),
+      ("2023-01-31", "2023-03-31T00:00:00-05:00", 2),
+      ("2023-01-30", "2023-04-30T00:00:00-05:00", 3),
+      ("2023-01-31", "2023-05-01T00:00:00-05:00", 3),
+      ("2023-01-29", "2024-02-29T00:00:00-06:00", 13),
+      ("2023-01-30", "2024-03-01T00:00:00-06:00", 13),
+      ("2024-02-29", "2025-03-01T00:00:00-06:00", 12),
+      ("2024-02-29", "2025-03-29T00:00:00-05:00", 13),
+    ] {
+      midnight = time.parse(midnight_text) else panic("it's a time")
+      whose = "/children/{add_child("Kid", born_on)}"
+      var lines = List<Line>()
+      _ = story.correct(
+        whose,
+        edit lines,
+        [],
+        [Line { at: midnight - 1h, deed: :arrival(open.ducks) }],
+      )
+      for (at, expected) in [(midnight - 1us, months - 1), (midnight, months)] {
+        report = director().get("/rooms/{open.ducks}/history?at={at}")
+        expect report.int_at("children.0.age_months") == expected
+      }
+
+      expect outcome(story.correct(whose, edit lines, copy lines, [])) == "201"
+    }
+  })
+}
+
+test "a child who was born on the 31st gets the looser ratio on May 1, and not on April 30" {
+  with_open_center(open => {
+    for _ in 0..2 { _ = open.admit(center.toddler, open.ducks) }
+    _ = center.set_ratios([(0, 2), (15, 3)])
+    ada = add_child("Ada", "2026-01-31")
+    move_clock(day * 60 + 19h)  // It's 23:00 on April 30 at the center.
+    expect outcome(send("/children/{ada}/arrival", open.ducks)) == "short_of_adults"
+    move_clock(1h)
+    expect outcome(send("/children/{ada}/arrival", open.ducks)) == "201"
+  })
+}
