@@ -146,5 +146,44 @@ pub Migrations is db.Schema {
       "correct_birth_dates",
       "alter table correction add old_born_on date, add new_born_on date",
     ),
+    // A pickup is only checked as it's added, so the permit that allowed it has to stay as it was.
+    db_rules.on_delete("permit_is_kept", "permit", "false"),
+    db_rules.on_update(
+      "permit_is_only_revoked",
+      "permit",
+      """
+        old.revoked_at is null
+        and (new.id, new.child_id, new.guardian_id, new.granted_at, new.granted_by)
+          = (old.id, old.child_id, old.guardian_id, old.granted_at, old.granted_by)
+        """,
+    ),
+    db_rules.on_update(
+      "revocation_follows_pickups",
+      "permit",
+      """
+        not exists (
+          select 1 from entry
+          where entry.child_id = new.child_id and entry.guardian_id = new.guardian_id
+            and entry.at >= new.revoked_at)
+        """,
+    ),
+    // Permits and ratio tables are dated by the latest turn, so none can change what was allowed
+    // before it.
+    db_rules.on_update("turns_run_forward", "desk", "new.last_turn_at > old.last_turn_at"),
+    db_rules.on_insert(
+      "permit_begins_now",
+      "permit",
+      "new.granted_at = (select last_turn_at from desk) and new.revoked_at is null",
+    ),
+    db_rules.on_update(
+      "permit_ends_now",
+      "permit",
+      "new.revoked_at = (select last_turn_at from desk)",
+    ),
+    db_rules.on_insert(
+      "ratio_band_begins_now",
+      "ratio_band",
+      "new.since = (select last_turn_at from desk)",
+    ),
   ]
 }

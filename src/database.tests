@@ -68,3 +68,53 @@ test "the database lets an entry be voided once, and changed in no other way" {
     expect refuser("update correction set reason = 'None'") == "correction_is_final"
   })
 }
+
+fn revoke_after_last_turn(by: Duration) -> Text? {
+  refuser("update permit set revoked_at = (select last_turn_at from desk) + {by}, revoked_by = 1")
+}
+
+test "the database lets a permit be revoked once, and changed in no other way" {
+  with_open_center(open => {
+    ada = open.admit(center.baby, open.ducks)
+    _ = add_guardian("Mae", ada)
+    _ = center.add_child("Cy", center.baby)
+    expect refuser("delete from permit") == "permit_is_kept"
+    expect refuser("truncate permit") == "it failed"  // This refusal doesn't name its rule.
+    expect refuser("""
+      update permit set child_id = 2, revoked_at = (select last_turn_at from desk), revoked_by = 1
+      """)
+      == "permit_is_only_revoked"
+    expect revoke_after_last_turn(0s - 1us) == "permit_ends_now"
+    expect revoke_after_last_turn(1us) == "permit_ends_now"
+    expect revoke_after_last_turn(0s) is none
+
+    _ = center.add_room("A later turn")
+    expect revoke_after_last_turn(0s) == "permit_is_only_revoked"
+    expect refuser("update permit set revoked_at = null, revoked_by = null")
+      == "permit_is_only_revoked"
+    expect refuser("delete from permit") == "permit_is_kept"
+  })
+}
+
+test "the database refuses a revocation that would leave a pickup unauthorized" {
+  with_open_center(open => {
+    ada = open.admit(center.baby, open.ducks)
+    _ = open.ann.release(ada, add_guardian("Mae", ada))
+    expect revoke_after_last_turn(0s) == "revocation_follows_pickups"
+  })
+}
+
+test "the database refuses to backdate a permit or a ratio table" {
+  with_open_center(open => {
+    _ = add_guardian("Mae", open.admit(center.baby, open.ducks))
+    _ = center.add_child("Cy", center.baby)
+    expect refuser("""
+      insert into permit (child_id, guardian_id, granted_at, granted_by)
+      select 2, 1, last_turn_at - interval '1 microsecond', 1 from desk
+      """)
+      == "permit_begins_now"
+    expect refuser("insert into ratio_band select since, 1, 99, 9 from ratio_band limit 1")
+      == "ratio_band_begins_now"
+    expect refuser("update desk set last_turn_at = 'epoch'") == "turns_run_forward"
+  })
+}
