@@ -185,5 +185,66 @@ pub Migrations is db.Schema {
       "ratio_band",
       "new.since = (select last_turn_at from desk)",
     ),
+    // A step has the center's date, so that the database can work out ages without its time zone.
+    db.step("add_entry_local_day", "alter table entry add local_day date"),
+    db_rules.on_update(
+      "entry_keeps_its_day",
+      "entry",
+      "new.local_day is not distinct from old.local_day",
+    ),
+    db.step(
+      "index_entry_by_time",
+      "create index concurrently if not exists entry_by_time on entry (at)",
+    ),
+    db_rules.on_insert(
+      "step_is_recorded_now",
+      "entry",
+      "new.added_in is not null or new.at = (select last_turn_at from desk)",
+    ),
+    db_rules.on_insert("step_keeps_the_ratio", "entry", step_keeps_the_ratio),
   ]
 }
+
+// Each room that a child entered or an adult left at this moment has enough adults. It counts from
+// the saved entries, so it doesn't rely on `floor.occupants`, `cover.approve` or `entries.record`.
+//
+// It doesn't ask whose entry this is, so a group that moves together is checked just once. An older
+// build saves no date, and gets the latest one that it could be anywhere.
+const step_keeps_the_ratio: Literal = """
+  new.added_in is not null or not exists (
+    with live as not materialized (
+      select child_id, staff_id, room_id, at, added_in from entry where voided_in is null)
+    select 1
+    from (
+      select array_agg(strained.room_id) as room_ids
+      from (
+        select case when step.child_id is not null then step.room_id else (
+          select earlier.room_id from live earlier
+          where earlier.staff_id = step.staff_id and earlier.at < step.at
+          order by earlier.at desc limit 1) end as room_id
+        from live step where step.at = new.at and step.added_in is null) strained
+      having count(strained.room_id) > 0) at_risk
+    cross join lateral (
+      select count(present.born_on) as children, count(*) - count(present.born_on) as adults,
+        age(
+          coalesce(new.local_day, (new.at at time zone 'UTC' + interval '14 hours')::date)::timestamp,
+          max(present.born_on)::timestamp) as youngest
+      from (
+        select child.born_on, latest.room_id from child cross join lateral (
+          select own.room_id from live own
+          where own.child_id = child.id and own.at <= new.at
+          order by own.at desc limit 1) latest
+        union all
+        select null, latest.room_id from staff cross join lateral (
+          select own.room_id from live own
+          where own.staff_id = staff.id and own.at <= new.at
+          order by own.at desc limit 1) latest) present
+      where present.room_id = any(at_risk.room_ids)
+      group by present.room_id) headcount
+    where headcount.children > headcount.adults::numeric * coalesce((
+      select band.children_per_adult from ratio_band band
+      where band.since = (select max(made.since) from ratio_band made where made.since <= new.at)
+        and band.from_months
+          <= (extract(year from headcount.youngest) * 12 + extract(month from headcount.youngest))::bigint
+      order by band.from_months desc limit 1), 0))
+  """

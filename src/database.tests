@@ -1,9 +1,10 @@
 // These go around the routes, to show that the database keeps its rules by itself.
 import keys
 import sql
-import server/scenarios
+import server/scenarios { move_clock }
 import server/test_db
-import ./center { add_guardian, director, with_open_center }
+import ./center { add_child, add_guardian, director, with_open_center }
+import ./steps { Person }
 
 with scenarios
 with Keys, keys.KeyChecks = center.fake_keys()
@@ -23,7 +24,7 @@ fn refuser(statement: sql.Statement) -> Text? {
 fn release_to(guardian_id: Int) -> Text? {
   refuser("""
     insert into entry (child_id, action, guardian_id, at, recorded_by)
-    values (1, 'pickup', {guardian_id}, now() + interval '1 second', 1)
+    select 1, 'pickup', {guardian_id}, last_turn_at, 1 from desk
     """)
 }
 
@@ -77,7 +78,7 @@ test "the database lets a permit be revoked once, and changed in no other way" {
   with_open_center(open => {
     ada = open.admit(center.baby, open.ducks)
     _ = add_guardian("Mae", ada)
-    _ = center.add_child("Cy", center.baby)
+    _ = add_child("Cy", center.baby)
     expect refuser("delete from permit") == "permit_is_kept"
     expect refuser("truncate permit") == "it failed"  // This refusal doesn't name its rule.
     expect refuser("""
@@ -107,7 +108,7 @@ test "the database refuses a revocation that would leave a pickup unauthorized" 
 test "the database refuses to backdate a permit or a ratio table" {
   with_open_center(open => {
     _ = add_guardian("Mae", open.admit(center.baby, open.ducks))
-    _ = center.add_child("Cy", center.baby)
+    _ = add_child("Cy", center.baby)
     expect refuser("""
       insert into permit (child_id, guardian_id, granted_at, granted_by)
       select 2, 1, last_turn_at - interval '1 microsecond', 1 from desk
@@ -116,5 +117,109 @@ test "the database refuses to backdate a permit or a ratio table" {
     expect refuser("insert into ratio_band select since, 1, 99, 9 from ratio_band limit 1")
       == "ratio_band_begins_now"
     expect refuser("update desk set last_turn_at = 'epoch'") == "turns_run_forward"
+  })
+}
+
+// Saves a step in a turn of its own, as a route that skipped `cover.approve` would.
+fn force(person: Person, action: Str, room_id: Int? = none, day: Str? = "2027-03-01") -> Text? {
+  refuser("""
+    with turn as (
+      update desk set last_turn_at = last_turn_at + interval '1 microsecond' returning last_turn_at)
+    insert into entry (child_id, staff_id, action, room_id, at, recorded_by, local_day)
+    select {person.id_as(:child)}::bigint, {person.id_as(:adult)}::bigint, {action}, {room_id}::bigint,
+      last_turn_at, 1, {day}::text::date
+    from turn
+    """)
+}
+
+const short: Text = "step_keeps_the_ratio"
+
+test "the database refuses to let an adult leave a room short" {
+  with_open_center(open => {
+    (ann, bo) = (Person.adult(open.ann.id), Person.adult(open.bo.id))
+    _ = open.admit(center.baby, open.ducks)
+    expect force(ann, "break_start") == short and force(ann, "departure") == short
+    expect force(ann, "move", open.bears) == short
+
+    expect force(bo, "move", open.ducks) is none
+    expect force(ann, "break_start") is none
+    expect force(bo, "break_start") == short
+  })
+}
+
+test "the database refuses one child too many, by the limit for the youngest" {
+  with_open_center(open => {
+    for _ in 0..2 { _ = open.admit(center.toddler, open.ducks) }
+    baby = Person.child(open.admit(center.baby, open.bears))
+    third = Person.child(add_child("Cy", center.toddler))
+    fourth = Person.child(add_child("Di", center.toddler))
+    expect force(baby, "move", open.ducks) == short
+    expect force(third, "arrival", open.ducks) is none
+    expect force(fourth, "arrival", open.ducks) == short
+
+    _ = center.set_ratios([(25, 9)])
+    expect force(fourth, "arrival", open.ducks) == short
+    _ = center.set_ratios([(0, 1), (24, Int.max_value())])
+    _ = open.bo.step("move", open.ducks)
+    expect force(fourth, "arrival", open.ducks) is none
+  })
+}
+
+fn void_entry(whose: Str, id: Int) {
+  body = "\{\"reason\":\"A slip\",\"void\":[{id}]}"
+  expect director().post("{whose}/corrections", body).status() == 201
+}
+
+test "the database counts no voided entry, and lets a short room be helped" {
+  with_open_center(open => {
+    (ann, bo) = (Person.adult(open.ann.id), Person.adult(open.bo.id))
+    for _ in 0..2 { _ = open.admit(center.baby, open.ducks) }
+    mistake = open.bo.step("move", open.ducks).int_at("id")
+    void_entry("/staff/{bo.id}", mistake)
+    expect force(ann, "break_start") == short
+
+    cy = "/children/{add_child("Cy", center.baby)}"
+    arrival = center.send("{cy}/arrival", open.bears).int_at("id")
+    expect force(bo, "break_start") == short
+    void_entry(cy, arrival)
+    expect force(bo, "break_start") is none
+
+    _ = center.set_ratios([(7, 1)])
+    expect force(bo, "break_end", open.ducks) is none
+  })
+}
+
+test "the database works out ages by the step's date, as the service does" {
+  (born_on, too_young, old_enough) = each(
+    ("2026-03-02", "2027-03-01", "2027-03-02"),
+    ("2024-02-29", "2025-02-28", "2025-03-01"),
+    ("2025-12-31", "2026-12-30", "2026-12-31"),
+  )
+  with_open_center(open => {
+    for _ in 0..2 { _ = open.admit("2020-01-01", open.ducks) }
+    ada = Person.child(add_child("Ada", born_on))
+    expect force(ada, "arrival", open.ducks, too_young) == short
+    expect force(ada, "arrival", open.ducks, old_enough) is none
+  })
+}
+
+test "a step is saved with the center's date, and an older build's step needs none" {
+  with_open_center(open => {
+    move_clock(18h)  // It's March 2 in UTC.
+    for _ in 0..2 { _ = open.admit(center.toddler, open.ducks) }
+    expect test_db.rows("select distinct local_day from entry") == [[some("2027-03-01")]]
+    expect force(Person.child(add_child("Cy", "2026-03-03")), "arrival", open.ducks, none) == short
+    expect force(Person.child(add_child("Di", "2026-03-02")), "arrival", open.ducks, none) is none
+    expect refuser("update entry set local_day = null") == "entry_keeps_its_day"
+  })
+}
+
+test "the database refuses a step at any time but the latest turn's" {
+  with_open_center(open => {
+    expect refuser("""
+      insert into entry (staff_id, action, room_id, at, recorded_by)
+      select 1, 'arrival', {open.ducks}, last_turn_at + {each(0s - 1us, 1us)}, 1 from desk
+      """)
+      == "step_is_recorded_now"
   })
 }

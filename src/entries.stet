@@ -6,6 +6,7 @@ import sql { Row }
 import server/db { Tx }
 import server/row
 import ./access { DirectorTurn, Entries, Turn }
+import ./calendar
 import ./cover { Plan }
 import ./guardians
 import ./steps { Person, Place, Step }
@@ -93,12 +94,13 @@ fn insert(
 
   fields = StepFields.of(step)
   (child_id, staff_id) = (person.id_as(:child), person.id_as(:adult))
+  local_day = if added_in is none { some(calendar.day_of(at)) } else { none }
   row.required(tx.execute_one<Entry>("""
     insert into {turn.entries()}
-      (child_id, staff_id, action, room_id, guardian_id, at, recorded_by, added_in)
+      (child_id, staff_id, action, room_id, guardian_id, at, recorded_by, added_in, local_day)
     values (
       {child_id}, {staff_id}, {fields.action}, {fields.room_id}, {fields.guardian_id}, {at},
-      {turn.staff_id}, {added_in})
+      {turn.staff_id}, {added_in}, {local_day})
     returning *
     """))
 }

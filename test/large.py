@@ -19,18 +19,20 @@ with running() as server:
         return reply
 
     # A hundred teachers have each worked a shift a day, and every child has arrived in room 1.
+    # Only a correction can give an entry a past time.
     subprocess.run(["psql", "-q", "-v", "ON_ERROR_STOP=1", os.environ["DATABASE_URL"]], check=True, text=True, input=f"""
         insert into room (name) values ('Ducks'), ('Bears');
         insert into staff (name, role) select 'Teacher', 'teacher' from generate_series(1, 100);
         insert into child (name, born_on) select repeat('n', 200), '2020-01-01' from generate_series(1, {CHILDREN});
-        insert into entry (staff_id, action, room_id, at, recorded_by)
-          select id, action, room_id, now() - day * interval '24 hours' + hour * interval '1 hour', 1
+        insert into correction (staff_id, reason, made_at, made_by) values (1, 'Paper records', now(), 1);
+        insert into entry (staff_id, action, room_id, at, recorded_by, added_in)
+          select id, action, room_id, now() - day * interval '24 hours' + hour * interval '1 hour', 1, 1
           from staff, generate_series(1, {DAYS}) day,
             (values ('arrival', 1, 0), ('departure', null, 8)) shift (action, room_id, hour);
-        insert into entry (staff_id, action, room_id, at, recorded_by)
-          select id, 'arrival', id % 2 + 1, now() - interval '1 hour', 1 from staff;
-        insert into entry (child_id, action, room_id, at, recorded_by)
-          select id, 'arrival', 1, now() - interval '1 hour', 1 from child;
+        insert into entry (staff_id, action, room_id, at, recorded_by, added_in)
+          select id, 'arrival', id % 2 + 1, now() - interval '1 hour', 1, 1 from staff;
+        insert into entry (child_id, action, room_id, at, recorded_by, added_in)
+          select id, 'arrival', 1, now() - interval '1 hour', 1, 1 from child;
         analyze staff, child, entry
         """)
 
