@@ -112,8 +112,51 @@ pub fn of_room(ratios: Ratios, parties: [Party], room_id: Int, when: When = :bef
 
 // ## Steps that are taken together
 
+pub spec fn has_nobody_twice(parties: [Party]) -> Bool {
+  every i in 0..parties.size {
+    every j in 0..i { parties[j].person() != parties[i].person() }
+  }
+}
+
+pub data Unknown { person: Person }
+
+// Gives each person who was found the step that's asked for them, if any.
+pub fn propose(found: [Party], asked: Map<Person, Step>) -> List<Party> {
+  // Nobody is left out, added, counted twice or put somewhere else.
+  claim if succeeds { has_nobody_twice(result) and result.size == found.size }
+  claim if succeeds {
+    every i in 0..found.size {
+      result[i] == Party { ..found[i], step: asked.get(found[i].person()) }
+    }
+  }
+
+  // No step is dropped.
+  claim succeeds == every person, _ in asked {
+    any party in found { party.person() == person }
+  }
+
+  var seen = Set<Person>()
+  for i, party in found {
+    invariant has_nobody_twice(found[..i])
+    invariant every j in 0..i { seen.has(found[j].person()) }
+    invariant every person in seen {
+      any j in 0..i { found[j].person() == person }
+    }
+
+    if seen.has(party.person()) { panic("a person has only one latest entry") }
+    seen.add(party.person())
+  }
+
+  for person, _ in asked {
+    if not seen.has(person) { fail Unknown { person } }
+  }
+
+  found.map(party => Party { ..party, step: asked.get(party.person()) })
+}
+
 // Steps that have passed the rules. Only `approve` makes one.
-pub type Plan { ratios: Ratios, pub readonly parties: List<Party> }
+pub type Plan { pub readonly ratios: Ratios, pub readonly parties: List<Party> }
+  claim has_nobody_twice(@parties)
   claim every party in @parties { party.can_step() }
 
   // Only a pickup takes a child out of the rooms, and nobody arrives while they're in one.
@@ -155,8 +198,8 @@ fn Party.room_at_risk(self) -> Int? {
   if @who is :adult { @place.room_id() } else { step.place().room_id() }
 }
 
-// `parties` has everyone who is in a room or takes a step, once each.
 pub fn approve(ratios: Ratios, parties: [Party]) -> Plan {
+  proved require has_nobody_twice(parties)
   claim if succeeds { result.ratios == ratios and result.parties == parties }
 
   // Nothing is refused without cause.

@@ -16,8 +16,13 @@ fn adult(place: Place, step: Step? = none) -> Party { Party { id: 0, who: :adult
 
 fn toddlers(count: Size) -> List<Party> { List.filled(count, child(12, :room(1))) }
 
+// Gives each of them an id of their own.
+fn numbered(parties: [Party]) -> List<Party> {
+  List.filled_by(parties.size, id => Party { ..parties[id], id })
+}
+
 fn is_approved(parties: [Party]) -> Bool {
-  _ = approve(sample(), parties) catch _ { return false }
+  _ = approve(sample(), numbered(parties)) catch _ { return false }
   true
 }
 
@@ -66,6 +71,13 @@ test "a step has to start from where the person is" {
     adult(:on_break, :break_start),
     adult(:away, :departure),
   ] {
-    expect approve(sample(), [party, adult(:room(1))]) fails Refusal.out_of_place(_)
+    expect approve(sample(), numbered([party, adult(:room(1))])) fails Refusal.out_of_place(_)
   }
+}
+
+test "a step goes to the person that it names, and not to an adult with the same id" {
+  found = [child(12, :room(1)), adult(:room(1))]
+  expect propose(found, Map.of_pairs([(Person.child(0), Step.move(2))]))
+    == [child(12, :room(1), :move(2)), adult(:room(1))]
+  expect propose(found, Map.of_pairs([(Person.child(1), Step.move(2))])) fails Unknown { .. }
 }

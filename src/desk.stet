@@ -82,6 +82,25 @@ fn take_step(edit tx: Tx, caller: AnyStaff, person: Person, step: Step) -> Creat
 
 // Saves all of the steps or none.
 fn take_steps(edit tx: Tx, caller: AnyStaff, asked: Map<Person, Step>) -> List<Entry> {
+  // What's read stays true until the commit, since the turn is taken first.
+  claim before floor.occupants(_, _, _) { access.take_turn returned _ }
+  claim before ratio_tables.in_force(_, _) { access.take_turn returned _ }
+
+  // The plan has just the steps that were asked for, and the caller may record each.
+  claim before entries.record(_, _, plan) {
+    every party in plan.parties { party.step == asked.get(party.person()) }
+  }
+
+  claim before entries.record(_, _, plan) {
+    every person, _ in asked {
+      access.may_record_for(caller, person)
+        and any party in plan.parties { party.person() == person }
+    }
+  }
+
+  claim before entries.record(_, _, _) { not entries.record called }
+  claim if succeeds { entries.record returned _ }
+
   people = asked.keys()
   if not people.all(person => access.may_record_for(caller, person)) {
     fail error.forbidden("Only a director can record another adult's steps.")
@@ -89,12 +108,8 @@ fn take_steps(edit tx: Tx, caller: AnyStaff, asked: Map<Person, Step>) -> List<E
 
   turn = access.take_turn(edit tx, caller.id)
   rooms.must_exist(edit tx, asked.values())
-  parties = floor.occupants(edit tx, turn.now, also: people)
-    .map(one => cover.Party { ..one.party, step: asked.get(one.party.person()) })
-  for person in people {
-    if not parties.any(party => party.person() == person) { fail refusals.unknown(person) }
-  }
-
+  found = floor.occupants(edit tx, turn.now, also: people).map(one => one.party)
+  parties = cover.propose(found, asked) catch unknown { fail refusals.unknown(unknown.person) }
   ratios = ratio_tables.in_force(edit tx, turn.now)
   plan = cover.approve(ratios, parties) catch refusal { fail refusals.explain(refusal) }
   entries.record(edit tx, turn, plan)

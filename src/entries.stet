@@ -66,6 +66,18 @@ pub fn is_about(person: Person) -> sql.Fragment<Entries> {
 
 // Saves the steps of an approved plan, all at the turn's moment.
 pub fn record(edit tx: Tx, turn: Turn, plan: Plan) -> List<Entry> {
+  claim before insert(_, _, person, step, at, added_in) {
+    at == turn.now
+      and added_in is none
+      and any party in plan.parties { party.person() == person and party.step == step }
+  }
+
+  claim if succeeds {
+    every party in plan.parties {
+      if party.step is some(step) { insert(person: party.person(), step: step) returned _ }
+    }
+  }
+
   var saved = List<Entry>()
   for party in plan.parties {
     if party.step is some(step) {

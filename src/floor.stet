@@ -4,7 +4,7 @@ import time { Date }
 import server/db { Tx }
 import ./access
 import ./calendar
-import ./cover { Party, Who }
+import ./cover { Party, Plan, Who }
 import ./entries { Action }
 import ./refusals
 import ./steps { Person, Place }
@@ -50,6 +50,15 @@ pub fn occupants(edit tx: Tx, at: Moment, also: [Person] = []) -> List<Occupant>
 
     Occupant { name: one.name, party: Party { id: one.id, who, place: one.place() } }
   })
+}
+
+// The plan has each of these people as they were found, and nobody else.
+pub spec fn is_whole(plan: Plan, found: [Occupant]) -> Bool {
+  plan.parties.size == found.size and every i in 0..found.size {
+    plan.parties[i].id == found[i].party.id
+      and plan.parties[i].who == found[i].party.who
+      and plan.parties[i].place == found[i].party.place
+  }
 }
 
 // Fails with 404 if there's no such child or member of staff.

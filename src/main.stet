@@ -11,6 +11,8 @@ import server/http
 import ./access { Role }
 import ./calendar
 import ./database
+import ./entries
+import ./floor
 import ./ratio_tables
 import ./rooms
 import ./children
@@ -19,6 +21,24 @@ import ./desk
 import ./reports
 import ./corrections
 import ./staff
+
+// Whichever route saves steps, their plan was made for everyone who was found in the rooms, and by
+// the table in force, both as of this transaction's turn.
+claim before entries.record(_, turn, _) inside db.change {
+  last access.take_turn(_, _) returned taken and taken.now == turn.now
+}
+
+claim before entries.record(_, turn, plan) inside db.change {
+  last floor.occupants(_, at, _) returned found and at == turn.now and floor.is_whole(plan, found)
+}
+
+claim before entries.record(_, turn, plan) inside db.change {
+  last ratio_tables.in_force(_, at) returned ratios and at == turn.now and ratios == plan.ratios
+}
+
+// No other code can save a second plan from the same reading, or an entry that has no plan.
+claim never uses entries.record except [desk.take_steps]
+claim never uses entries.insert except [entries.record, entries.add_past]
 
 fn add_routes(edit router: access.Router) {
   staff.add_routes(edit router)
