@@ -45,13 +45,17 @@ spec fn adults_in(parties: [Party], room_id: Int, when: When) -> Int {
 }
 
 // This is from each child's side, and doesn't look for the youngest as the code does.
-spec fn is_safe(ratios: Ratios, parties: [Party], room_id: Int, when: When) -> Bool {
+spec fn is_enough(adults: Int, ratios: Ratios, parties: [Party], room_id: Int, when: When) -> Bool {
   every party in parties {
     if party.who is :child(months) and party.is_in(room_id, when) {
       ratios.limit_for(months) is some(limit)
-        and children_in(parties, room_id, when) <= limit * adults_in(parties, room_id, when)
+        and children_in(parties, room_id, when) <= limit * adults
     }
   }
+}
+
+spec fn is_safe(ratios: Ratios, parties: [Party], room_id: Int, when: When) -> Bool {
+  is_enough(adults_in(parties, room_id, when), ratios, parties, room_id, when)
 }
 
 fn youngest_in(parties: [Party], room_id: Int, when: When) -> Int? {
@@ -82,7 +86,20 @@ pub fn of_room(ratios: Ratios, parties: [Party], room_id: Int, when: When = :bef
   claim result.youngest_months == youngest_in(parties, room_id, when)
   claim if result.youngest_months is some(months) {
     result.children_per_adult == ratios.limit_for(months)
+  } else {
+    result.children_per_adult is none
   }
+
+  // `adults_needed` is the fewest who would be enough, and it's none only if no number would be.
+  claim every adults: Size {
+    is_enough(adults, ratios, parties, room_id, when)
+      == (result.adults_needed is some(needed) and needed <= adults)
+  }
+
+  claim if result.adults_needed is some(needed) { 0 <= needed <= result.child_count }
+  claim (result.status == :no_ratio) == (result.adults_needed is none)
+  claim (result.status == :short)
+    == (result.adults_needed is some(needed) and result.adult_count < needed)
 
   child_count = parties.count(party => party.who is :child(_) and party.is_in(room_id, when))
   adult_count = parties.count(party => party.who is :adult and party.is_in(room_id, when))
@@ -210,6 +227,15 @@ pub fn approve(ratios: Ratios, parties: [Party]) -> Plan {
           and strains(party, room_id)
           and not is_safe(ratios, parties, room_id, :after))
     }
+  }
+
+  // A refusal names someone whose step can't be taken, or a room that these steps would strain and
+  // leave without enough adults. Its numbers are that room's, as it would be afterward.
+  claim if fails Refusal.out_of_place(party) { parties.has(party) and not party.can_step() }
+  claim if fails Refusal.uncovered(cover) {
+    not is_safe(ratios, parties, cover.room_id, :after)
+      and cover == of_room(ratios, parties, cover.room_id, :after)
+      and any party in parties { strains(party, cover.room_id) }
   }
 
   for party in parties {

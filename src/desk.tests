@@ -193,3 +193,37 @@ test "steps keep their order when the clock is set back" {
     expect outcome(open.ann.step("break_start")) == "201"
   })
 }
+
+test "a refusal names the room that would be short, with the numbers that it would have" {
+  with_open_center(open => {
+    _ = center.set_ratios([(0, 2), (12, 7)])
+    hall = center.add_room("Hall")
+    _ = send("/staff/1/arrival", hall)
+    _ = open.bo.step("move", hall)
+    for _ in 0..8 { _ = open.admit(center.toddler, hall) }
+    baby = open.admit(center.baby, open.ducks)
+
+    // The first of these moves is fine, and so is the room that the baby leaves.
+    moves = [Move { id: 1, room_id: open.ducks }, Move { id: baby, room_id: hall }]
+    refusal = director().post("/moves", json.encode(Moves { children: moves }))
+    expect refusal.text_at("error")
+      == "Room 3 would be short of adults, with 2 of the 4 needed (children: 8, youngest in months: 6, ratio: 1 to 2)."
+
+    _ = center.set_ratios([(7, 7)])
+    expect send("/children/1/move", open.ducks).text_at("error")
+      == "The ratio table has no band for the youngest child in room 1 (age in months: 6)."
+  })
+}
+
+test "a step that can't be taken is refused with where the person is" {
+  with_open_center(open => {
+    ada = add_child("Ada", center.baby)
+    _ = open.ann.step("break_start")
+    expect send("/children/{ada}/move", open.ducks).text_at("error")
+      == "That can't be done while child 1 is away."
+    expect open.ann.step("arrival", open.ducks).text_at("error")
+      == "That can't be done while adult 2 is on a break."
+    expect open.bo.step("break_end", open.ducks).text_at("error")
+      == "That can't be done while adult 3 is in room 2."
+  })
+}
