@@ -50,6 +50,11 @@ fn account_of(badge: Badge) -> Text { "{badge.staff_id}" }
 
 // A teacher can't sign a colleague in to a room, and so free themselves for a break.
 pub fn may_record_for(caller: AnyStaff, person: Person) -> Bool {
+  claim if caller.role == Int(Role.teacher) {
+    result
+      == (person is not Person { kind: :adult, .. } or person == Person.adult(caller.id.staff_id))
+  }
+
   person.kind == :child or person.id == caller.id.staff_id or caller.role == Int(Role.director)
 }
 

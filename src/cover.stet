@@ -11,10 +11,20 @@ pub data Party { id: Int, who: Who, place: Place, step: Step? = none }
 pub type When = before | after
 
 pub fn Party.person(self) -> Person {
+  claim result.id == @id and (result.kind == :child) == (@who is :child(_))
+
   if @who is :adult { Person.adult(@id) } else { Person.child(@id) }
 }
 
 fn Party.is_in(self, room_id: Int, when: When) -> Bool {
+  // The ratio claims all rest on this, so it's said again without `Step.place`.
+  claim result
+    == if when == :before or @step is none {
+      @place is :room(id) and id == room_id
+    } else {
+      @step is some(:arrival(id) | :move(id) | :break_end(id)) and id == room_id
+    }
+
   place = if when == :after and @step is some(step) { step.place() } else { @place }
   place == :room(room_id)
 }

@@ -20,6 +20,12 @@ fn may_precede(younger: Band, older: Band) -> Bool {
 pub fn Ratios.of(bands: [Band]) -> Ratios? {
   claim if result is some(ratios) { ratios.bands == bands }
 
+  // A table is refused only if two neighbors are out of order, or the older band is stricter.
+  claim (result is none) == any i in 1..bands.size {
+    bands[i].from_months <= bands[i - 1].from_months
+      or bands[i].children_per_adult < bands[i - 1].children_per_adult
+  }
+
   for i in 1..bands.size {
     if not may_precede(bands[i - 1], bands[i]) { return none }
   }

@@ -42,6 +42,14 @@ pub fn can_take(kind: Kind, from: Place, step: Step) -> Bool {
   // Nobody arrives or comes back from a break while they're in a room.
   claim if result and from is :room(_) { step is not (:arrival(_) | :break_end(_)) }
 
+  // These are all of the ways out of each place, so no fair step is refused either.
+  claim result == match from {
+    :away => step is :arrival(_)
+    :on_break => kind == :adult and step is :break_end(_) | :departure
+    :room(current) => (step is :move(room_id) and room_id != current)
+      or if kind == :child { step is :pickup(_) } else { step is :break_start | :departure }
+  }
+
   match step {
     :arrival(_) => from == :away
     :move(room_id) => from is :room(current) and current != room_id
