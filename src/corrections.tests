@@ -1,6 +1,7 @@
 import keys
 import time
 import server/scenarios { Reply, wait }
+import server/test_db
 import ./center { add_guardian, director, outcome, send, with_open_center }
 import ./story { Deed, Line }
 
@@ -74,6 +75,43 @@ test "a forgotten pickup needs a guardian who was authorized at its time" {
     expect outcome(amend("/children/{ada}", [], [entry("09:30", :pickup, guardian_id: former)]))
       == "201"
     expect children_in(open.ducks, "09:29") == 1 and children_in(open.ducks, "09:30") == 0
+  })
+}
+
+test "a permit counts from the very moment that it's granted, and not at the one when it's revoked" {
+  with_open_center(open => {
+    ada = open.admit(center.baby, open.ducks)
+    mae = add_guardian("Mae", ada)
+    _ = director().delete("/children/{ada}/guardians/{mae}")
+    [granted, revoked] = test_db.rows(
+      "select to_json(granted_at), to_json(revoked_at) from permit"
+    )[0].map(text => json.decode<Moment>(text else "null")) else panic("it has two columns")
+
+    var lines = List<Line>()
+    for (at, expected) in [
+      (granted - 1us, "not_authorized"),
+      (revoked, "not_authorized"),
+      (granted, "201"),
+      (revoked - 1us, "201"),
+    ] {
+      pickup = Line { at, deed: :pickup(mae) }
+      expect outcome(story.correct("/children/{ada}", edit lines, copy lines, [pickup])) == expected
+    }
+  })
+}
+
+test "a correction says whose record it changed, how, and who made it" {
+  with_open_center(open => {
+    _ = open.admit(center.toddler, open.ducks)
+    id = director().post("/staff", `{"name":"Deputy","role":"director"}`).int_at("id")
+    deputy = center.with_token("Deputy", director().post("/staff/{id}/token", "").text_at("token"))
+    _ = deputy.post("/children/1/birth_date", `{"reason":"Typo","born_on":"2026-09-01"}`)
+    _ = deputy.post("/staff/{open.bo.id}/corrections", `{"reason":"Out sick","void":[2]}`)
+
+    made = director().get("/corrections")
+    expect made.int_at("items.0.child_id") == 1 and made.int_at("items.0.made_by") == id
+    expect made.text_at("items.0.new_born_on") == center.baby
+    expect made.int_at("items.1.staff_id") == open.bo.id and made.int_at("items.1.made_by") == id
   })
 }
 

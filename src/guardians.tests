@@ -63,3 +63,13 @@ test "revoking a guardian for one child changes nothing for siblings or for othe
     }
   })
 }
+
+test "mending a name changes no other guardian's or child's" {
+  list = each("/guardians", "/children")
+  with_server(() => {
+    for name in ["Al", "Bp", "Cy"] { _ = add_guardian(name, add_child(name, center.baby)) }
+    expect director().patch("{list}/2", `{"name":"Bo"}`).status() == 204
+    listed = director().get(list)
+    expect [0, 1, 2].map(i => listed.text_at("items.{i}.name")) == ["Al", "Bo", "Cy"]
+  })
+}

@@ -60,3 +60,13 @@ test "a name can be mended, but can't be blank or hold a NUL" {
     expect ann.client.get("/staff").text_at("items.1.name") == "Ann"
   })
 }
+
+test "a change to one member of staff leaves the others' names and tokens alone" {
+  with_server(() => {
+    (ann, bo, cy) = (add_teacher("Ann"), add_teacher("Bp"), add_teacher("Cy"))
+    expect director().patch("/staff/{bo.id}", `{"name":"Bo"}`).status() == 204
+    expect director().delete("/staff/{bo.id}/token").status() == 204
+    expect bo.client.get("/me").status() == 401
+    expect [ann, cy].map(other => other.client.get("/me").text_at("name")) == ["Ann", "Cy"]
+  })
+}
