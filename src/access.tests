@@ -2,6 +2,7 @@ import keys
 import server/access_test { Customer }
 import server/scenarios
 import server/test_db
+import server/two_worlds
 import ./center { add_child, add_guardian, add_room, add_teacher, director, send }
 
 with scenarios
@@ -86,5 +87,20 @@ test "a teacher can't correct the record or record a colleague, and a stranger c
 
     expect scenarios.anonymous().post("/moves", `{"children":[{"id":1,"room_id":2}]}`).status()
       == 401
+  })
+}
+
+// A teacher sees what a correction does to the rooms, but only a director may read why it was made.
+test "a teacher can't tell what reason a correction gave" {
+  set_time_limit(5m)
+  two_worlds.run(center.with_server, worlds => {
+    open = center.open_center()
+    path = "/children/{open.admit(center.baby, open.ducks)}/corrections"
+    _ = worlds.secretly_either(
+      owner: director(),
+      outsiders: [open.ann.client, scenarios.anonymous()],
+      () => director().post(path, `{"reason":"Wrong child","void":[3]}`),
+      () => director().post(path, `{"reason":"Kept home during a custody dispute","void":[3]}`),
+    )
   })
 }

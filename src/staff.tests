@@ -1,6 +1,7 @@
 import keys
 import tasks
 import server/scenarios { anonymous, wait }
+import server/test_db
 import ./center { add_teacher, director, with_server, with_token }
 
 with scenarios
@@ -68,5 +69,17 @@ test "a change to one member of staff leaves the others' names and tokens alone"
     expect director().delete("/staff/{bo.id}/token").status() == 204
     expect bo.client.get("/me").status() == 401
     expect [ann, cy].map(other => other.client.get("/me").text_at("name")) == ["Ann", "Cy"]
+  })
+}
+
+test "a token is never stored, even for a request that may be sent again" {
+  with_server(() => {
+    ann = add_teacher("Ann")
+    retrying = director().with_header("idempotency-key", "k")
+    tokens = [0, 1].map(_ => retrying.post("/staff/{ann.id}/token", "").text_at("token"))
+    expect tokens.map(token => with_token("Ann", token).get("/me").status()) == [401, 200]
+
+    stored = test_db.rows("select schema_to_xml('public', true, false, '')::text")[0][0] else ""
+    expect stored.contains("Ann") and not tokens.any(token => stored.contains(token))
   })
 }
