@@ -15,11 +15,13 @@
    together. The refusal says why.
 2. The youngest child in a room sets its limit, and no child is watched at a looser ratio than their
    own age allows.
-3. A child is released only to a guardian who is authorized for that child at that moment.
+3. A child is released only to a guardian who is authorized for that child at that moment. No
+   authorization is ever erased, and no revocation is moved or undone.
 4. Nobody is ever recorded in two rooms at once.
 5. The director is told who really was in a room at a past moment, and the ratio that applied then.
    No entry is ever erased or rewritten.
-6. Only a director changes the ratios, the guardians, the staff or the past.
+6. Only a director changes the ratios, the guardians, the staff or the past, or reads why the past
+   was changed.
 
 ## Other rules
 - An arrival at a full room is refused, like a move. Bring in another adult or choose another room.
@@ -37,6 +39,8 @@
   leaves rooms short, and the reply lists them. No child can arrive before there is one.
 - A correction has to leave the person's entries in an order that could have happened. Voiding a
   child's arrival takes them out of the room with no pickup, since it says that they never came.
+- Revoking a guardian for one child leaves them authorized for any other, such as a sibling. They
+  can be authorized again, from that moment on.
 - An authorization can't be backdated, so a correction can't record a pickup by someone who wasn't
   authorized at its time.
 - A corrected birth date also changes the ages and ratios that are reported for the past. Names are

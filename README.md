@@ -81,18 +81,45 @@ step can't start from where the person is). A correction can also get `same_mome
 - After approved steps, a room that an adult left or a child entered has enough adults, and no room
   that had enough becomes short. Steps that can start from where each person is are refused only if
   such a room would lack adults.
+- A refusal for the ratio is about a room that really would lack adults, and has the numbers that it
+  would have. `adults_needed` is the fewest adults who would be enough. Putting that into words is
+  only tested.
 - The youngest child sets a room's limit, by the band for their age. A room counts as covered exactly
   when every child in it is within the ratio for their own age.
 - No approved step takes a child out of the rooms but a pickup, and nobody arrives while in a room.
 
-Reading those places and the table from the database, working out ages, where each kind of step leads,
-and saving the approved steps are only tested, partly against a plain model of the spec.
+**Proved of every route,** up to the SQL statements, which a proof can't see into:
+- Apart from a correction's, an entry is sent to the database only for a step that was asked for and
+  approved. A request's approved steps are all sent before it succeeds.
+- Those steps were judged with everyone whom the query found in the rooms, and by the table that was
+  read. Both were read for the moment of the turn, after it was taken in the same transaction.
+- A teacher records no other adult's steps. That sign-in finds the right teacher is only tested.
+
+That the query gives nobody twice is checked on every step. That it leaves nobody out is only tested,
+but the database counts again (below), and refuses a step that would leave a room short.
+
+**Proved of an age,** given the center's date: it's the whole months since birth, a month that lacks
+the day of birth ends on the 1st of the next, and it never falls. Finding that date is only tested.
+
+**Proved of a correction,** given the entries around it: the check passes exactly when each entry is
+later than the one before, and can start from where that left the person. Finding those entries and
+acting on the check are only tested, against a judge of the person's whole record.
 
 **Checked by the database on every write:**
+- A step leaves enough adults in each room that a child entered or an adult left. It counts from the
+  saved entries, and trusts the service only for the center's date. A correction's entries are exempt.
 - A pickup names a guardian who was authorized for that child at its time.
+- An authorization is never deleted or changed, apart from being revoked once, after its pickups.
+- A step, an authorization, a revocation and a ratio table are dated by the latest turn, and turns
+  never run backward.
 - Nobody has two entries in force for one moment, so nobody is in two rooms.
 - Entries, corrections and ratio tables are never deleted or changed, apart from voiding an entry.
 
-**Only tested:** that simultaneous requests take turns, even across two copies of the server; who may
-call each route; the answers about the past; corrections; and a pickup that's sent again after a
-crash or a lost reply.
+**Only tested:**
+- The answers about the past, and the whole service against a plain model of the spec, with
+  corrections, departures, birthdays and crashes.
+- That simultaneous requests take turns, even across two copies of the server, and that a pickup
+  that's sent again after a crash or a lost reply is saved once.
+- That a revocation reaches just the child and the guardian that it names.
+- Who may call each route, that a teacher can't learn a correction's reason, and that no token is
+  stored.
