@@ -95,8 +95,9 @@ step can't start from where the person is). A correction can also get `same_mome
   read. Both were read for the moment of the turn, after it was taken in the same transaction.
 - A teacher records no other adult's steps. That sign-in finds the right teacher is only tested.
 
-That the query gives nobody twice is checked on every step. That it leaves nobody out is only tested,
-but the database counts again (below), and refuses a step that would leave a room short.
+That the query gives nobody twice is checked on every step. That it leaves nobody out, and where it
+puts each person, are only tested. But the database counts again (below), and refuses a step that
+would leave a room short.
 
 **Proved of an age,** given the center's date: it's the whole months since birth, a month that lacks
 the day of birth ends on the 1st of the next, and it never falls. Finding that date is only tested.
@@ -107,7 +108,8 @@ acting on the check are only tested, against a judge of the person's whole recor
 
 **Checked by the database on every write:**
 - A step leaves enough adults in each room that a child entered or an adult left. It counts from the
-  saved entries, and trusts the service only for the center's date. A correction's entries are exempt.
+  saved entries, and trusts the service for the center's date. A step that an older build saved has
+  none, so there a child may count as a day older. A correction's entries are exempt.
 - A pickup names a guardian who was authorized for that child at its time.
 - An authorization is never deleted or changed, apart from being revoked once, after its pickups.
 - A step, an authorization, a revocation and a ratio table are dated by the latest turn, and turns
