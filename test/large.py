@@ -8,7 +8,8 @@ import time
 from center import running
 
 DAYS = int(os.environ.get("DAYS", 300))
-CHILDREN = 2500
+CHILDREN = 7500
+MOVERS = 2500
 
 with running() as server:
 
@@ -18,11 +19,11 @@ with running() as server:
         print(f"{label}: {(time.monotonic() - began) * 1000:.0f} ms")
         return reply
 
-    # A hundred teachers have each worked a shift a day, and every child has arrived in room 1.
+    # Two hundred teachers have each worked a shift a day, and every child has arrived in room 1.
     # Only a correction can give an entry a past time.
     subprocess.run(["psql", "-q", "-v", "ON_ERROR_STOP=1", os.environ["DATABASE_URL"]], check=True, text=True, input=f"""
         insert into room (name) values ('Ducks'), ('Bears');
-        insert into staff (name, role) select 'Teacher', 'teacher' from generate_series(1, 100);
+        insert into staff (name, role) select 'Teacher', 'teacher' from generate_series(1, 200);
         insert into child (name, born_on) select repeat('n', 200), '2020-01-01' from generate_series(1, {CHILDREN});
         insert into correction (staff_id, reason, made_at, made_by) values (1, 'Paper records', now(), 1);
         insert into entry (staff_id, action, room_id, at, recorded_by, added_in)
@@ -40,16 +41,16 @@ with running() as server:
     assert timed("the largest table", "PUT", "/ratios", {"bands": bands})["shortages"] == []
     timed("a break", "POST", "/staff/2/break_start")
 
-    moves = [{"id": child, "room_id": 2} for child in range(1, CHILDREN + 1)]
-    assert len(timed("the largest move", "POST", "/moves", {"children": moves})["entries"]) == CHILDREN
-    assert len(timed("a full room", "GET", "/rooms/2")["children"]) == CHILDREN
+    moves = [{"id": child, "room_id": 2} for child in range(1, MOVERS + 1)]
+    assert len(timed("the largest move", "POST", "/moves", {"children": moves})["entries"]) == MOVERS
+    assert len(timed("a full room", "GET", "/rooms/2")["children"]) == MOVERS
 
     now = datetime.datetime.now(datetime.timezone.utc)
 
     def ago(**span):
         return (now - datetime.timedelta(**span)).strftime("%Y-%m-%dT%H:%M:%SZ")
 
-    assert len(timed("a past moment", "GET", f"/rooms/1/history?at={ago(days=DAYS, hours=-4)}")["adults"]) == 101
+    assert len(timed("a past moment", "GET", f"/rooms/1/history?at={ago(days=DAYS, hours=-4)}")["adults"]) == 201
 
     # This reaches from before a teacher's first shift to after her last.
     added = [{"at": ago(minutes=30), "action": "departure"}]
