@@ -248,6 +248,9 @@ pub fn approve(ratios: Ratios, parties: [Party]) -> Plan {
       and any party in parties { strains(party, cover.room_id) }
   }
 
+  // Counting a room reads everyone, so it's done once however many steps strain that room.
+  claim before of_room(_, _, counted, _) { not of_room(room_id: counted) called }
+
   for party in parties {
     if not party.can_step() { fail Refusal.out_of_place(party) }
   }
