@@ -255,10 +255,18 @@ pub fn approve(ratios: Ratios, parties: [Party]) -> Plan {
     if not party.can_step() { fail Refusal.out_of_place(party) }
   }
 
+  var covered = Set<Int>()
   for party in parties {
+    invariant every id in covered { is_safe(ratios, parties, id, :after) }
+    invariant every id: Int {
+      if of_room(room_id: id) called { covered.has(id) }
+    }
+
     room_id = party.room_at_risk() else continue
+    if covered.has(room_id) { continue }
     cover = of_room(ratios, parties, room_id, :after)
     if cover.status != :covered { fail Refusal.uncovered(cover) }
+    covered.add(room_id)
   }
 
   Plan { ratios, parties }
