@@ -52,3 +52,17 @@ test "a child who was born on the 31st gets the looser ratio on May 1, and not o
     expect outcome(send("/children/{ada}/arrival", open.ducks)) == "201"
   })
 }
+
+test "a baby is still a baby once a clock that was a year ahead has been put right" {
+  with_open_center(open => {
+    _ = open.bo.step("move", open.ducks)
+    for born_on in [center.baby, center.toddler, center.toddler] {
+      _ = open.admit(born_on, open.ducks)
+    }
+
+    move_clock(day * 365)
+    _ = center.add_room("Hall")
+    move_clock(0s - day * 365)
+    expect outcome(open.ann.step("break_start")) == "short_of_adults"
+  })
+}
