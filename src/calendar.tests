@@ -1,3 +1,4 @@
+import json
 import keys
 import time
 import server/scenarios { day, move_clock }
@@ -64,5 +65,40 @@ test "a baby is still a baby once a clock that was a year ahead has been put rig
     _ = center.add_room("Hall")
     move_clock(0s - day * 365)
     expect outcome(open.ann.step("break_start")) == "short_of_adults"
+  })
+}
+
+// The clock's settings, in days from March 1. The baby is born 181 days before, and is one at 184.
+type Days = Int where -181 <= it <= 400
+type Wandering = List<Days> where it.size <= 6
+
+fn days_from_march(days: Int) -> time.Date {
+  time.Date.of(2027, 3, 1)?.plus_days(days) else panic("it's a date")
+}
+
+test "wherever the clock has been, ages go by the date that it shows now" (settings: Wandering) {
+  set_time_limit(2m)
+  with_open_center(open => {
+    _ = open.bo.step("move", open.ducks)
+    for born_on in [center.baby, "2020-01-01", "2020-01-01"] { _ = open.admit(born_on, open.ducks) }
+
+    var ahead = 0
+    for days in settings + [184, 183] {
+      move_clock(day * (days - ahead))
+      ahead = days
+      today = days_from_march(days)
+      months = (today.year - 2026) * 12 + today.month - 9
+
+      // One adult is enough for these three once the baby is one.
+      expect outcome(open.ann.step("break_start"))
+        == if months < 12 { "short_of_adults" } else { "201" }
+      if months >= 12 { _ = open.ann.step("break_end", open.ducks) }
+      expect director().get("/rooms/{open.ducks}").int_at("ratio.youngest_months") == months
+
+      _ = add_child("Newborn", "{today}")
+      unborn =
+        json.object().put("name", "Due").put("born_on", "{days_from_march(days + 1)}").finish()
+      expect director().post("/children", unborn).text_at("code") == "not_born"
+    }
   })
 }
