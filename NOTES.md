@@ -30,7 +30,7 @@
   come back to any room or go home.
 - A step is recorded at the server's time. Only a correction can give another, and never a future one.
 - Recorded time never runs backward. If the clock is set back, it stands almost still until the
-  clock catches up, so a clock that was wrongly far ahead leaves times and ages ahead until then.
+  clock catches up. Ages don't wait for that: nobody counts as older than the clock's date makes them.
 - Nobody is signed out at closing time. Someone whose departure or pickup was forgotten still counts
   as present until it's recorded, and so does someone whose token is revoked.
 - Age is in whole months. If a month lacks the day of birth, the child grows older on the 1st of the

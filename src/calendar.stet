@@ -10,7 +10,11 @@ pub fn zone_from_settings() -> Zone {
     else fail settings.invalid("TIME_ZONE", "is required")
 }
 
-pub fn day_of(moment: Moment) -> Date { settings.Given<Zone>.get().to_local(moment).date }
+// The date that ages go by at a recorded moment. It's never later than the clock's, since recorded
+// time stays ahead after a fast clock is put right, and no child may grow older by that.
+pub fn day_of(moment: Moment) -> Date {
+  settings.Given<Zone>.get().to_local(min(moment, Clock.now())).date
+}
 
 pub fn age_in_months(born_on: Date, day: Date) -> Int {
   // A month is complete once the day of birth has come. If the month lacks that day, it never does,
