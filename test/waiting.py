@@ -1,0 +1,38 @@
+#!/usr/bin/env python3
+"""Makes changes wait for their turn, as behind a large move or a stalled copy of the server."""
+import os
+import subprocess
+import time
+from concurrent.futures import ThreadPoolExecutor
+
+from center import running
+
+PSQL = ["psql", "-qAt", "-v", "ON_ERROR_STOP=1", os.environ["DATABASE_URL"]]
+
+with running() as server, ThreadPoolExecutor(1) as pool:
+
+    def shown_while_waiting(*change):
+        """Sends the change while the desk is held, and returns room 1 as it was shown meanwhile."""
+        with subprocess.Popen(PSQL, stdin=subprocess.PIPE, stdout=subprocess.PIPE, text=True) as holder:
+
+            def ask(statement):
+                print(statement, file=holder.stdin, flush=True)
+                return holder.stdout.readline().strip()
+
+            ask("begin; select id from desk for update;")
+            sent = pool.submit(server.must, *change)
+            while ask("select count(*) from pg_locks where pg_backend_pid() = any(pg_blocking_pids(pid));") == "0":
+                assert not sent.done(), (change, sent.result())
+                time.sleep(0.01)
+            shown = server.must("GET", "/rooms/1")
+        sent.result()
+        return shown
+
+    server.must("POST", "/rooms", {"name": "Ducks"})
+    server.must("POST", "/staff/1/arrival", {"room_id": 1})
+
+    # An adult is still in her room while her break waits, and the history has to say so afterward.
+    shown = shown_while_waiting("POST", "/staff/1/break_start")
+    assert len(shown["adults"]) == 1
+    then = server.must("GET", f"/rooms/1/history?at={shown['at']}")
+    assert then == shown, (then, shown)
