@@ -36,3 +36,27 @@ with running() as server, ThreadPoolExecutor(1) as pool:
     assert len(shown["adults"]) == 1
     then = server.must("GET", f"/rooms/1/history?at={shown['at']}")
     assert then == shown, (then, shown)
+
+    def dated_by(at):
+        return subprocess.check_output(PSQL, text=True, input=f"""
+            select dated from (
+              select at from entry union all select since from ratio_band
+              union all select granted_at from permit union all select revoked_at from permit
+              union all select made_at from correction) record (dated)
+            where dated <= '{at}' order by dated""")
+
+    # No kind of record is dated within its wait.
+    server.must("POST", "/children", {"name": "Ada", "born_on": "2020-01-01"})
+    server.must("POST", "/guardians", {"name": "Mae"})
+    for change in [
+        ("PUT", "/ratios", {"bands": [{"from_months": 0, "children_per_adult": 2}]}),
+        ("POST", "/staff/1/break_end", {"room_id": 1}),
+        ("POST", "/children/1/arrival", {"room_id": 1}),
+        ("PUT", "/children/1/guardians/1"),
+        ("POST", "/children/1/pickup", {"guardian_id": 1}),
+        ("DELETE", "/children/1/guardians/1"),
+        ("POST", "/children/1/birth_date", {"reason": "Typo", "born_on": "2020-02-02"}),
+    ]:
+        before = dated_by("infinity")
+        shown = shown_while_waiting(*change)
+        assert dated_by(shown["at"]) == before != dated_by("infinity"), change
