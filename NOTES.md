@@ -28,7 +28,8 @@
 - A pickup is never refused because of a ratio.
 - A director counts as an adult while recorded in a room. Someone on a break counts nowhere, and may
   come back to any room or go home.
-- A step is recorded at the server's time. Only a correction can give another, and never a future one.
+- A step is recorded at the server's time when it's judged, after any wait for other changes. Only a
+  correction can give another time, and never a future one.
 - Recorded time never runs backward. If the clock is set back, it stands almost still until the
   clock catches up. Ages don't wait for that: nobody counts as older than the clock's date makes them.
 - Nobody is signed out at closing time. Someone whose departure or pickup was forgotten still counts

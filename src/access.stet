@@ -71,11 +71,11 @@ type Desk {}
 Desk is tables.Shared { name = "desk" }
 
 pub fn take_turn(edit tx: Tx, badge: Badge) -> Turn {
-  now = row.required(tx.execute_one<Moment>("""
-    update {Desk.rows()}
-    set last_turn_at = greatest({Clock.now()}, last_turn_at + interval '1 microsecond')
-    where id = 1 returning last_turn_at
-    """))
+  // The clock is read after the wait for the lock, so that a change that waited isn't backdated.
+  last_turn_at =
+    row.required(tx.one<Moment>("select last_turn_at from {Desk.rows()} where id = 1 for update"))
+  now = max(Clock.now(), last_turn_at + 1us)
+  tx.must_change("update {Desk.rows()} set last_turn_at = {now} where id = 1")
 
   // The token may have been revoked since the request signed in.
   version = tx.one<Int>("select token_version from {Staff.rows()} where id = {badge.staff_id}")
