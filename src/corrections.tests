@@ -235,3 +235,22 @@ test "a correction is taken exactly when the person's whole record would still m
     }
   })
 }
+
+// ## Before a child's birth
+
+fn set_birth_date(whose: Str, born_on: Str) -> Reply {
+  body = json.object().put("reason", "Typo").put("born_on", born_on).finish()
+  director().post("{whose}/birth_date", body)
+}
+
+test "a mistyped year can't put a child in a room before their birth" {
+  with_open_center(open => {
+    ada = "/children/{center.add_child("Ada", center.baby)}"
+    arrival = `{"at":"2026-02-26T15:00:00Z","action":"arrival","room_id":1}`
+    expect outcome(amend(ada, [], [arrival])) == "before_birth"
+
+    expect outcome(amend(ada, [], [arrival.replace("2026", "2027")])) == "201"
+    expect outcome(set_birth_date(ada, "2027-02-27")) == "before_birth"
+    expect director().get("/rooms/{open.ducks}").int_at("children.0.age_months") == 6
+  })
+}
