@@ -254,3 +254,45 @@ test "a mistyped year can't put a child in a room before their birth" {
     expect director().get("/rooms/{open.ducks}").int_at("children.0.age_months") == 6
   })
 }
+
+// A day of January 2027. A stay begins at the center's midnight on one, or just before that, and
+// takes the place of the last stay.
+type January = Int where 10 <= it <= 13
+type Slip = born(January) | stay(January, is_early: Bool)
+type Slips = List<Slip> where it.size <= 8
+
+test "corrections are taken exactly when no entry would be before the child's birth" (
+  slips: Slips,
+) {
+  set_time_limit(2m)
+  with_open_center(open => {
+    // An older child and the adult who shares Ada's id were here before her, which is no fault.
+    early = `{"at":"2027-01-01T15:00:00Z","action":"arrival","room_id":1}`
+    cy = center.add_child("Cy", center.toddler)
+    expect outcome(amend("/children/{cy}", [], [early])) == "201"
+    expect outcome(amend("/staff/{open.ann.id}", [1], [early])) == "201"
+
+    ada = "/children/{center.add_child("Ada", "2027-01-11")}"
+    var born = 11, lines = List<Line>()
+    for slip in slips {
+      match slip {
+        :born(day) => {
+          is_fair = lines.all(line => midnight(day) <= line.at)
+          expect outcome(set_birth_date(ada, "2027-01-{day}"))
+            == if is_fair { "201" } else { "before_birth" }
+          if is_fair { born = day }
+        }
+        :stay(day, is_early) => {
+          at = midnight(day) - if is_early { 1us } else { 0s }
+          stay = [Line { at: midnight(20), deed: :move(2) }, Line { at, deed: :arrival(1) }]
+          reply = story.correct(ada, edit lines, copy lines, stay)
+          expect outcome(reply) == if midnight(born) <= at { "201" } else { "before_birth" }
+        }
+      }
+    }
+  })
+}
+
+fn midnight(day: Int) -> Moment {
+  time.parse("2027-01-{day}T00:00:00-06:00") else panic("it's a time")
+}
