@@ -40,6 +40,8 @@
   leaves rooms short, and the reply lists them. No child can arrive before there is one.
 - A correction has to leave the person's entries in an order that could have happened. Voiding a
   child's arrival takes them out of the room with no pickup, since it says that they never came.
+- A correction can't add an entry before the child's birth, or move a birth date to after their first
+  entry. If both are wrong, mend the other one first.
 - Revoking a guardian for one child leaves them authorized for any other, such as a sibling. They
   can be authorized again, from that moment on.
 - An authorization can't be backdated, so a correction can't record a pickup by someone who wasn't

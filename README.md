@@ -72,8 +72,8 @@ again with the same `idempotency-key` header is done once, apart from replacing 
 
 A refused step gets 409, with the reason in `error` and one of these in `code`: `short_of_adults`,
 `no_ratio` (the table has no band for a child that young), `not_authorized`, or `out_of_place` (the
-step can't start from where the person is). A correction can also get `same_moment` or
-`no_such_entry`. NOTES.md has the finer rules.
+step can't start from where the person is). A correction can also get `same_moment`,
+`no_such_entry` or `before_birth`. NOTES.md has the finer rules.
 
 ## What's proved, and what isn't
 

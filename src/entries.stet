@@ -151,6 +151,11 @@ pub fn add_past(
   added.map(timed => insert(edit tx, office.turn, person, timed.step, timed.at, correction_id))
 }
 
+// The time of the person's first entry that counts, if they have one.
+pub fn first_at(edit tx: Tx, person: Person) -> Moment? {
+  tx.one<Moment>("select at from {access.entries()} where {is_about(person)} order by at limit 1")
+}
+
 data TimedRow is Row { at: Moment, fields: StepFields }
 
 fn TimedRow.timed(self) -> Timed {
