@@ -184,7 +184,7 @@ pub fn propose(found: [Party], asked: Map<Person, Step>) -> List<Party> {
 // Steps that have passed the rules. Only `approve` makes one.
 pub type Plan { pub readonly ratios: Ratios, pub readonly parties: List<Party> }
   claim has_nobody_twice(@parties)
-  claim every party in @parties { party.can_step() }
+  claim every party in @parties { not is_out_of_place(party) }
 
   // Only a pickup takes a child out of the rooms, and nobody arrives while they're in one.
   claim every party in @parties {
@@ -210,6 +210,10 @@ fn Party.can_step(self) -> Bool {
   steps.can_take(@person().kind, @place, step)
 }
 
+spec fn is_out_of_place(party: Party) -> Bool {
+  party.step is some(step) and not steps.can_take(party.person().kind, party.place, step)
+}
+
 spec fn strains(party: Party, room_id: Int) -> Bool {
   if party.who is :adult {
     party.is_in(room_id, :before) and not party.is_in(room_id, :after)
@@ -232,7 +236,7 @@ pub fn approve(ratios: Ratios, parties: [Party]) -> Plan {
   // Nothing is refused without cause.
   claim if fails {
     any party in parties {
-      not party.can_step()
+      is_out_of_place(party)
         or (party.room_at_risk() is some(room_id)
           and strains(party, room_id)
           and not is_safe(ratios, parties, room_id, :after))
@@ -241,7 +245,7 @@ pub fn approve(ratios: Ratios, parties: [Party]) -> Plan {
 
   // A refusal names someone whose step can't be taken, or a room that these steps would strain and
   // leave without enough adults. Its numbers are that room's, as it would be afterward.
-  claim if fails Refusal.out_of_place(party) { parties.has(party) and not party.can_step() }
+  claim if fails Refusal.out_of_place(party) { parties.has(party) and is_out_of_place(party) }
   claim if fails Refusal.uncovered(cover) {
     not is_safe(ratios, parties, cover.room_id, :after)
       and cover == of_room(ratios, parties, cover.room_id, :after)

@@ -39,6 +39,7 @@ claim before entries.record(_, turn, plan) inside db.change {
 // No other code can save a second plan from the same reading, or an entry that has no plan.
 claim never uses entries.record except [desk.take_steps]
 claim never uses entries.insert except [entries.record, entries.add_past]
+claim never uses access.Turn.entries except [entries.insert, entries.void]
 
 fn add_routes(edit router: access.Router) {
   staff.add_routes(edit router)

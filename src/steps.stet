@@ -28,6 +28,9 @@ pub type Step =
 
 // Where the step leaves a person.
 pub fn Step.place(self) -> Place {
+  // Only someone who began a break can end one. `cover.Party.is_in` has the claim about rooms.
+  claim (result == :on_break) == (self is :break_start)
+
   match self {
     :arrival(room_id) | :move(room_id) | :break_end(room_id) => :room(room_id)
     :break_start => :on_break

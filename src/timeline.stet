@@ -14,8 +14,11 @@ fn place_before(start: Place, run: [Timed], i: Size) -> Place {
 // `run` is sorted by time, and the person was at `start` before it.
 pub fn first_fault(kind: Kind, start: Place, run: [Timed]) -> Fault? {
   claim (result is none) == every i in 0..run.size {
-    (i == 0 or run[i - 1].at < run[i].at)
-      and steps.can_take(kind, place_before(start, run, i), run[i].step)
+    if i == 0 {
+      steps.can_take(kind, start, run[i].step)
+    } else {
+      run[i - 1].at < run[i].at and steps.can_take(kind, run[i - 1].step.place(), run[i].step)
+    }
   }
 
   for i, timed in run {
