@@ -1,6 +1,19 @@
 # Notes
 
 ## Open questions about the spec
+- **Should an adult who never signed out still count the next day?** Here they do, so a child can
+  arrive in a room whose only adult went home days ago. The alternative is to stop counting them at
+  a closing time or after a longest shift, and the spec gives neither.
+- **How is a pickup recorded if it really was by someone who wasn't authorized?** Here it can't be,
+  even as a correction. The child stays in the room until the director authorizes that person and
+  records a later pickup, or voids the stay. The alternative is a director's entry for an incident.
+- **What should happen to the records after a clock was far ahead?** Ratios go by the right date as
+  soon as the clock does. But new entries keep the wrong time until it catches up, so the history
+  misses those days, and no route can undo that. The alternative is to refuse writes while the
+  server's and the database's clocks disagree, which would also stop pickups.
+- **Is "the ratio that applied" the one that was due, or the one that the desk used?** Here it's the
+  one that was due, so a corrected birth date changes it for the past too. The alternative is to go
+  by the birth date that was on file then.
 - **May a ratio table be stricter for older children than for younger ones?** The youngest child
   sets the limit, so under such a table a baby coming in would loosen it for the others, and a
   birthday could leave a room short. Such a table is refused as a likely typo.
@@ -31,7 +44,8 @@
 - A step is recorded at the server's time when it's judged, after any wait for other changes. Only a
   correction can give another time, and never a future one.
 - Recorded time never runs backward. If the clock is set back, it stands almost still until the
-  clock catches up. Ages don't wait for that: nobody counts as older than the clock's date makes them.
+  clock catches up. Nobody counts as older than the clock's date makes them, so a clock that's
+  wrongly behind makes the ratios stricter until it's put right.
 - Nobody is signed out at closing time. Someone whose departure or pickup was forgotten still counts
   as present until it's recorded, and so does someone whose token is revoked.
 - Age is in whole months. If a month lacks the day of birth, the child grows older on the 1st of the
@@ -46,8 +60,7 @@
   can be authorized again, from that moment on.
 - An authorization can't be backdated, so a correction can't record a pickup by someone who wasn't
   authorized at its time.
-- A corrected birth date also changes the ages and ratios that are reported for the past. Names are
-  shown as they are now.
+- The past is shown with people's and rooms' names as they are now.
 - People and rooms are never deleted, and a role never changes.
 - A name has up to 200 characters, a reason up to 2,000, a request's body up to 64 KiB, and a page
   up to 200 items. No two rooms have the same name.

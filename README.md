@@ -14,7 +14,9 @@ http://127.0.0.1:8080 on a development database:
 
 DIRECTOR_TOKEN signs in the first director, who is staff member 1. TIME_ZONE says at which midnight
 children grow older. In production, also set DATABASE_URL, and HOST, PORT and HOSTS (the names that
-it answers to) as needed. Several copies can share one database.
+it answers to) as needed. Several copies can share one database. Keep their clocks right (NOTES.md
+says why), and kill a copy that stops answering `/healthz`, since each write that it had begun holds
+up everyone else's for three seconds.
 
 With the same DIRECTOR_TOKEN in another shell:
 
@@ -99,8 +101,10 @@ That the query gives nobody twice is checked on every step. That it leaves nobod
 puts each person, are only tested. But the database counts again (below), and refuses a step that
 would leave a room short.
 
-**Proved of an age,** given the center's date: it's the whole months since birth, a month that lacks
-the day of birth ends on the 1st of the next, and it never falls. Finding that date is only tested.
+**Proved of an age,** given the center's date, from the day of birth on: it's the whole months since
+birth, a month that lacks the day of birth ends on the 1st of the next, and it's no less on a later
+date. Finding that date is only tested, including after the clock has been wrong. So is that no
+correction leaves an entry before the birth.
 
 **Proved of a correction,** given the entries around it: the check passes exactly when each entry is
 later than the one before, and can start from where that left the person. Finding those entries and
@@ -122,6 +126,7 @@ acting on the check are only tested, against a judge of the person's whole recor
   corrections, departures, birthdays and crashes.
 - That simultaneous requests take turns, even across two copies of the server, and that a pickup
   that's sent again after a crash or a lost reply is saved once.
+- That a change which waits for its turn is dated after that wait.
 - That a revocation reaches just the child and the guardian that it names.
 - Who may call each route, that a teacher can't learn a correction's reason, and that no token is
   stored.
