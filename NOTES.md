@@ -7,21 +7,6 @@
 - **How is a pickup recorded if it really was by someone who wasn't authorized?** Here it can't be,
   even as a correction. The child stays in the room until the director authorizes that person and
   records a later pickup, or voids the stay. The alternative is a director's entry for an incident.
-- **What should happen to the records after a clock was far ahead?** Ratios go by the right date as
-  soon as the clock does. But new entries keep the wrong time until it catches up, so the history
-  misses those days, and no route can undo that. The alternative is to refuse writes while the
-  server's and the database's clocks disagree, which would also stop pickups.
-- **Is "the ratio that applied" the one that was due, or the one that the desk used?** Here it's the
-  one that was due, so a corrected birth date changes it for the past too. The alternative is to go
-  by the birth date that was on file then.
-- **May a ratio table be stricter for older children than for younger ones?** The youngest child
-  sets the limit, so under such a table a baby coming in would loosen it for the others, and a
-  birthday could leave a room short. Such a table is refused as a likely typo.
-- **What about a room that is short already?** A stricter table or a correction can make it so. Read
-  strictly, the spec refuses any move after which it is still short, even one that helps. Here a
-  child may always leave a room and an adult may always enter one.
-- **Is a correction a "break or move"?** Here it isn't. It says what really happened, so it's saved
-  even if it shows that a room was short. Refusing it would keep an absent adult in the count.
 
 ## Rules that must always hold
 1. No break, move, arrival or end of a shift leaves a room short of adults, even when requests come
@@ -39,19 +24,24 @@
 ## Other rules
 - An arrival at a full room is refused, like a move. Bring in another adult or choose another room.
 - A pickup is never refused because of a ratio.
+- A child may leave, and an adult may enter, a room that stays short.
 - A director counts as an adult while recorded in a room. Someone on a break counts nowhere, and may
   come back to any room or go home.
 - A step is recorded at the server's time when it's judged, after any wait for other changes. Only a
   correction can give another time, and never a future one.
 - Recorded time never runs backward. If the clock is set back, it stands almost still until the
-  clock catches up. Nobody counts as older than the clock's date makes them, so a clock that's
-  wrongly behind makes the ratios stricter until it's put right.
+  clock catches up. So after a clock was far ahead, entries keep that time until then.
+- Nobody counts as older than the clock's date makes them, so a clock that's wrongly behind makes
+  the ratios stricter until it's put right.
 - Nobody is signed out at closing time. Someone whose departure or pickup was forgotten still counts
   as present until it's recorded, and so does someone whose token is revoked.
 - Age is in whole months. If a month lacks the day of birth, the child grows older on the 1st of the
   next.
 - A ratio table applies from the moment it's set, and can't be backdated. It's taken even if it
   leaves rooms short, and the reply lists them. No child can arrive before there is one.
+- A table that's stricter for older children than for younger ones is refused.
+- A correction says what really happened, so it's saved even if it shows that a room was short.
+- A corrected birth date changes the ratio that's reported for the past.
 - A correction has to leave the person's entries in an order that could have happened. Voiding a
   child's arrival takes them out of the room with no pickup, since it says that they never came.
 - A correction can't add an entry before the child's birth, or move a birth date to after their first

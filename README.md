@@ -14,8 +14,8 @@ http://127.0.0.1:8080 on a development database:
 
 DIRECTOR_TOKEN signs in the first director, who is staff member 1. TIME_ZONE says at which midnight
 children grow older. In production, also set DATABASE_URL, and HOST, PORT and HOSTS (the names that
-it answers to) as needed. Several copies can share one database. Keep their clocks right (NOTES.md
-says why), and kill a copy that stops answering `/healthz`, since each write that it had begun holds
+it answers to) as needed. Several copies can share one database. Keep their clocks right (see
+Limits), and kill a copy that stops answering `/healthz`, since each write that it had begun holds
 up everyone else's for three seconds.
 
 With the same DIRECTOR_TOKEN in another shell:
@@ -76,6 +76,11 @@ A refused step gets 409, with the reason in `error` and one of these in `code`: 
 `no_ratio` (the table has no band for a child that young), `not_authorized`, or `out_of_place` (the
 step can't start from where the person is). A correction can also get `same_moment`,
 `no_such_entry` or `before_birth`. NOTES.md has the finer rules.
+
+## Limits
+
+- Recorded time never runs backward. After a write while a clock was far ahead, new entries keep that
+  time until the clock catches up. The history misses those days, and no route can undo that.
 
 ## What's proved, and what isn't
 
