@@ -59,23 +59,32 @@ pub fn add_guardian(name: Str, child_id: Int) -> Int {
   id
 }
 
-// Birth dates of children who are 6 and 24 months old when a test begins.
+// Birth dates of children who are 6, 12 and 24 months old when a test begins.
 pub const baby: Str = "2026-09-01"
+pub const yearling: Str = "2026-03-01"
 pub const toddler: Str = "2025-03-01"
+
+pub data OpenCenter { ducks: Int, bears: Int, ann: Teacher, bo: Teacher }
+
+fn empty_center(bands: [(Int, Int)]) -> OpenCenter {
+  expect set_ratios(bands).status() == 200
+  (ducks, bears) = (add_room("Ducks"), add_room("Bears"))
+  OpenCenter { ducks, bears, ann: add_teacher("Ann"), bo: add_teacher("Bo") }
+}
 
 // Ann is in the Ducks' room and Bo is in the Bears'. One adult may have 2 children if one of them
 // is under a year old, and otherwise 3.
-pub data OpenCenter { ducks: Int, bears: Int, ann: Teacher, bo: Teacher }
-
 pub fn open_center() -> OpenCenter {
-  expect set_ratios([(0, 2), (12, 3)]).status() == 200
-  (ducks, bears) = (add_room("Ducks"), add_room("Bears"))
-  (ann, bo) = (add_teacher("Ann"), add_teacher("Bo"))
-  expect ann.step("arrival", ducks).status() == 201 and bo.step("arrival", bears).status() == 201
-  OpenCenter { ducks, bears, ann, bo }
+  open = empty_center([(0, 2), (12, 3)])
+  expect open.ann.step("arrival", open.ducks).status() == 201
+  expect open.bo.step("arrival", open.bears).status() == 201
+  open
 }
 
 pub fn with_open_center(scene: fn(OpenCenter)) { with_server(() => scene(open_center())) }
+
+// Nobody has arrived yet, and one adult may have 4 children of any age.
+pub fn with_empty_center(scene: fn(OpenCenter)) { with_server(() => scene(empty_center([(0, 4)]))) }
 
 // Enrolls a child, and has Ann sign them in.
 pub fn OpenCenter.admit(self, born_on: Str, room_id: Int) -> Int {
@@ -107,6 +116,15 @@ pub fn outcome(reply: Reply) -> Text {
 
 pub fn moment_of(entry: Reply) -> Moment {
   time.parse(entry.text_at("at")) else panic("it's a time")
+}
+
+// A time of day at the center, on the day that a test begins.
+pub fn first_day(clock: Str) -> Moment {
+  time.parse("2027-03-01T{clock}-06:00") else panic("it's a time")
+}
+
+pub fn history(room_id: Int, at: Moment) -> Reply {
+  director().get("/rooms/{room_id}/history?at={at}")
 }
 
 pub fn ids_in(reply: Reply, list: Str) -> List<Int> {

@@ -1,11 +1,9 @@
 import keys
-import server/scenarios { Reply, day, kill, start, wait }
-import ./center { add_guardian, director, outcome, send, with_open_center }
+import server/scenarios { day, kill, start, wait }
+import ./center { add_guardian, director, history, outcome, send, with_open_center }
 
 with scenarios
 with Keys, keys.KeyChecks = center.fake_keys()
-
-fn history(room_id: Int, at: Moment) -> Reply { director().get("/rooms/{room_id}/history?at={at}") }
 
 test "a room shows who is in it, and its ratio" {
   with_open_center(open => {
