@@ -49,6 +49,7 @@ type Event =
   | toggle_guardian(ChildId, GuardianId)
   | toggle_table
   | toggle_birth_date
+  | half_a_shift_passes
   | hours_pass
   | crash
 
@@ -76,8 +77,25 @@ fn Model.last_deed(self, one: Someone, at: Moment) -> Deed {
   @records[one].last_where(line => line.at <= at)?.deed else :departure
 }
 
-fn Model.in_room(self, room_id: Int, at: Moment) -> List<Someone> {
+fn Model.arrived_at(self, one: Someone, at: Moment) -> Moment? {
+  @records[one].last_where(line => line.at <= at and line.deed is :arrival(_))?.at
+}
+
+fn Model.is_overdue(self, one: Someone, at: Moment) -> Bool {
+  arrived_at = @arrived_at(one, at) else return false
+  not one.is_child() and @last_deed(one, at) != :departure and arrived_at + 14h <= at
+}
+
+fn Model.recorded_in(self, room_id: Int, at: Moment) -> List<Someone> {
   Someone.all.filter(one => @last_deed(one, at).room_id() == room_id)
+}
+
+fn Model.in_room(self, room_id: Int, at: Moment) -> List<Someone> {
+  @recorded_in(room_id, at).filter(one => not @is_overdue(one, at))
+}
+
+fn Model.overdue_in(self, room_id: Int, at: Moment) -> List<Someone> {
+  @recorded_in(room_id, at).filter(one => @is_overdue(one, at))
 }
 
 fn Model.months(self, one: Someone, at: Moment) -> Int? {
@@ -116,6 +134,8 @@ fn deed_for(one: Someone, last: Deed, aim: Aim) -> Deed {
 // What the service should answer if these people all did this now.
 fn Model.verdict(self, people: [Someone], deed: Deed) -> Text {
   line = Line { at: @soon(), deed }
+  if deed != :departure and people.any(one => @is_overdue(one, line.at)) { return "shift_over" }
+
   var next = copy self
   for one in people {
     next.records[one].push(line)
@@ -156,7 +176,7 @@ data Moved is json.Json { entries: List<MovedOne> }
 data MovedOne is json.Json { id: Int, at: Moment, child_id: Int?, staff_id: Int? }
 
 fn Model.everyone_goes(edit self, room_id: Int) {
-  movers = @in_room(3 - room_id, @now())
+  movers = @recorded_in(3 - room_id, @now())
   kids = movers.filter(one => one.is_child()).map(one => Move { id: one.id, room_id })
   adults = movers.filter(one => not one.is_child()).map(one => Move { id: one.id, room_id })
   reply =
@@ -211,6 +231,17 @@ fn Model.toggle_guardian(edit self, child_id: Int, guardian_id: Int) {
   expect reply.status() == 204
 }
 
+// Each adult who is overdue in a room signs out, and in again.
+fn Model.begin_new_shifts(edit self) {
+  @moments.push(next_moment())
+  for room_id in 1..=2 {
+    for one in @overdue_in(room_id, @now()) {
+      @play(:step(one, :depart))
+      @play(:step(one, :go(room_id)))
+    }
+  }
+}
+
 fn Model.play(edit self, event: Event) {
   match event {
     :step(one, aim) => @step(one, aim)
@@ -230,8 +261,12 @@ fn Model.play(edit self, event: Event) {
       body = json.object().put("reason", "A slip").put("born_on", born_on).finish()
       @expect_shortages(director().post("{Someone.twin.path()}/birth_date", body))
     }
+    :half_a_shift_passes => move_clock(7h)
     // The first of these ends at 21:00, when it's already the next day in UTC.
-    :hours_pass => move_clock(18h)
+    :hours_pass => {
+      move_clock(18h)
+      @begin_new_shifts()
+    }
     :crash => {
       kill()
       start([])
@@ -261,8 +296,21 @@ fn Model.expect_history(self, room_id: Int, at: Moment) {
     expect report.int_at("children.{i}.age_months") == months
   }
 
+  overdue = @overdue_in(room_id, at)
+  expect ids_in(report, "overdue") == overdue.map(one => one.id)
+  for i, one in overdue {
+    expect report.json_at("overdue.{i}.arrived_at") == json.encode(@arrived_at(one, at))
+  }
+
   expect report.json_at("ratio.children_per_adult") == json.encode(@limit(room_id, at))
   expect report.text_at("ratio.status") == if @is_short(room_id, at) { "short" } else { "covered" }
+}
+
+// The last moment at which each of the adults' arrivals could count, and the next.
+fn Model.shift_ends(self) -> List<Moment> {
+  (@records[:ann] + @records[:bo])
+    .filter(line => line.deed is :arrival(_) and line.at + 14h <= @now())
+    .flat_map(line => [line.at + 14h - 1us, line.at + 14h])
 }
 
 // Every child begins with the first two guardians. Nobody has the other two yet.
@@ -291,7 +339,7 @@ fn play_all(events: [Event]) {
     opening: List<Event> = [:step(:baby, :go(1)), :step(:toddler, :go(2)), :step(:twin, :go(2))]
     for event in opening + events { model.play(event) }
 
-    for at in model.moments {
+    for at in model.moments + model.shift_ends() {
       for room_id in 1..=2 { model.expect_history(room_id, at) }
     }
   })
@@ -320,7 +368,7 @@ test "the service agrees with the model over three days of birthdays and correct
     :correct(:baby, void: 0, add: (0, :leave(2))),  // That guardian had been revoked by then.
     :correct(:baby, void: 0, add: (4, :leave(2))),
     :correct(:ann, void: none, add: (7, :go(2))),
-    :correct(:ann, void: 2, add: none),  // Her move can't be her first entry.
+    :correct(:ann, void: 2, add: none),  // Her move can't be the first entry of her shift.
     :step(:bo, :leave(1)),
     :hours_pass,  // The twin turns one, and the Bears have enough adults again.
     :step(:ann, :go(2)),
@@ -331,5 +379,28 @@ test "the service agrees with the model over three days of birthdays and correct
     :crash,
     :step(:bo, :go(2)),
     :everyone_goes(1),
+  ])
+}
+
+test "the service agrees with the model as shifts run out, and are corrected" {
+  play_all([
+    :half_a_shift_passes,
+    :step(:baby, :leave(1)),
+    :step(:ann, :go(2)),
+    :step(:bo, :leave(1)),
+    :half_a_shift_passes,  // Ann is now overdue in spite of her move, and Bo in spite of his break.
+    :step(:bo, :go(2)),
+    :step(:eldest, :go(2)),
+    :everyone_goes(1),
+    :toggle_table,
+    :step(:twin, :leave(1)),
+    :correct(:ann, void: none, add: (0, :go(1))),  // A correction may still move her.
+    :step(:bo, :depart),
+    :step(:bo, :go(2)),
+    :step(:bo, :go(1)),  // Refused, as Bo alone counts.
+    :correct(:bo, void: 0, add: none),
+    :correct(:bo, void: 0, add: none),  // With his departure void too, he's overdue again.
+    :step(:bo, :go(2)),
+    :step(:ann, :depart),
   ])
 }
