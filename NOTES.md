@@ -1,16 +1,17 @@
 # Notes
 
 ## Open questions about the spec
-- **Should an adult who never signed out still count the next day?** Here they do, so a child can
-  arrive in a room whose only adult went home days ago. The alternative is to stop counting them at
-  a closing time or after a longest shift, and the spec gives neither.
+- **Should the 14 hours run while recorded time stands still, after a clock was far ahead?** Here
+  they go by recorded time, like the history. So someone who signs in then isn't overdue until the
+  clock has caught up and 14 more hours have passed. The alternative is to save the clock's own
+  reading with each arrival too, and judge the present by that.
 - **How is a pickup recorded if it really was by someone who wasn't authorized?** Here it can't be,
   even as a correction. The child stays in the room until the director authorizes that person and
   records a later pickup, or voids the stay. The alternative is a director's entry for an incident.
 
 ## Rules that must always hold
 1. No break, move, arrival or end of a shift leaves a room short of adults, even when requests come
-   together. The refusal says why.
+   together. The refusal says why. An overdue adult's departure takes nobody from the count.
 2. The youngest child in a room sets its limit, and no child is watched at a looser ratio than their
    own age allows.
 3. A child is released only to a guardian who is authorized for that child at that moment. No
@@ -20,21 +21,27 @@
    No entry is ever erased or rewritten.
 6. Only a director changes the ratios, the guardians, the staff or the past, or reads why the past
    was changed.
+7. No step is allowed, and no room is called covered at any moment, on the strength of an adult whose
+   latest arrival was 14 hours or more before.
 
 ## Other rules
 - An arrival at a full room is refused, like a move. Bring in another adult or choose another room.
 - A pickup is never refused because of a ratio.
 - A child may leave, and an adult may enter, a room that stays short.
-- A director counts as an adult while recorded in a room. Someone on a break counts nowhere, and may
+- A director counts as an adult in a room, like a teacher. Someone on a break counts nowhere, and may
   come back to any room or go home.
+- A group move that names an overdue adult gets `shift_over`, even if it's out of place or would
+  leave a room short too.
+- A correction may add an adult's entries after their 14 hours. Adding or voiding an arrival or a
+  departure changes when they counted.
 - A step is recorded at the server's time when it's judged, after any wait for other changes. Only a
   correction can give another time, and never a future one.
 - Recorded time never runs backward. If the clock is set back, it stands almost still until the
   clock catches up. So after a clock was far ahead, entries keep that time until then.
 - Nobody counts as older than the clock's date makes them, so a clock that's wrongly behind makes
   the ratios stricter until it's put right.
-- Nobody is signed out at closing time. Someone whose departure or pickup was forgotten still counts
-  as present until it's recorded, and so does someone whose token is revoked.
+- Nobody is signed out at closing time. A child whose pickup was forgotten counts as present until
+  it's recorded. An adult counts until they depart or are overdue, even if their token is revoked.
 - Age is in whole months. If a month lacks the day of birth, the child grows older on the 1st of the
   next.
 - A ratio table applies from the moment it's set, and can't be backdated. It's taken even if it

@@ -46,7 +46,7 @@ Any teacher or director may call these. A teacher records any child's steps, but
 | `POST /staff/:id/arrival`, `/move`, `/break_end` | `{room_id}` |
 | `POST /staff/:id/break_start`, `/departure` | No body |
 | `POST /moves` | `{children: [{id, room_id}], staff: [{id, room_id}]}`. All move together, or nobody does |
-| `GET /rooms/:id` | Who is in it now, and its ratio |
+| `GET /rooms/:id` | Its `children`, `adults` and `overdue` adults now, and its ratio |
 | `GET /shortages` | The rooms that lack adults now |
 | `GET /children/:id/guardians` | Who may pick the child up now |
 | `GET /me`, `/ratios`, `/rooms`, `/staff`, `/children`, `/guardians` | The caller, the table in force, and the lists |
@@ -73,21 +73,37 @@ again with the same `idempotency-key` header is done once, apart from replacing 
 `GET /healthz` needs no token.
 
 A refused step gets 409, with the reason in `error` and one of these in `code`: `short_of_adults`,
-`no_ratio` (the table has no band for a child that young), `not_authorized`, or `out_of_place` (the
-step can't start from where the person is). A correction can also get `same_moment`,
-`no_such_entry` or `before_birth`. NOTES.md has the finer rules.
+`no_ratio` (the table has no band for a child that young), `not_authorized`, `shift_over` (the adult
+is overdue), or `out_of_place` (the step can't start from where the person is). A correction never
+gets `shift_over`, but can get `same_moment`, `no_such_entry` or `before_birth`. NOTES.md has the
+finer rules.
+
+## Overdue adults
+
+An adult counts for 14 hours of elapsed time from their latest arrival, whatever moves and breaks
+they take. From then until they depart they are overdue, and count in no room, now or in the history.
+No entry is made for that. The room where they're recorded lists them in `overdue`, as
+`{id, name, arrived_at}`, and may become short. Their departure is never refused for a ratio, and
+they can then arrive afresh. Any other step of theirs gets `shift_over`. Children are never overdue.
 
 ## Limits
 
+- The desk can't know when someone really left. An adult who goes home without signing out still
+  counts for the rest of their 14 hours, unless the director corrects that. One who really stays
+  longer stops counting until they sign out and in again.
 - Recorded time never runs backward. After a write while a clock was far ahead, new entries keep that
-  time until the clock catches up. The history misses those days, and no route can undo that.
+  time until the clock catches up. The history misses those days, and no route can undo that. The 14
+  hours go by recorded time too: whoever was signed in is overdue at once, and whoever signs in
+  afterward can't become overdue until the clock catches up.
 
 ## What's proved, and what isn't
 
-**Proved,** given the table, and each person's age and place:
-- After approved steps, a room that an adult left or a child entered has enough adults, and no room
-  that had enough becomes short. Steps that can start from where each person is are refused only if
-  such a room would lack adults.
+**Proved,** given the table, each person's age and place, and which adults are overdue:
+- After approved steps, a room that an adult who counts left or a child entered has enough adults,
+  and no room that had enough becomes short. Steps that can start from where each person is are
+  refused only if such a room would lack adults, or for `shift_over`.
+- An overdue adult is in no room's count. Their departure is always approved, and steps are refused
+  with `shift_over` exactly when they include any other of theirs.
 - A refusal for the ratio is about a room that really would lack adults, and has the numbers that it
   would have. `adults_needed` is the fewest adults who would be enough. Putting that into words is
   only tested.
@@ -111,14 +127,19 @@ birth, a month that lacks the day of birth ends on the 1st of the next, and it's
 date. Finding that date is only tested, including after the clock has been wrong. So is that no
 correction leaves an entry before the birth.
 
+**Proved of an adult,** given their place and their latest arrival: they're overdue exactly when they
+aren't away and it was 14 hours or more before. Finding that arrival, using the answer for each adult
+whom the query found, and a report's lists are only tested.
+
 **Proved of a correction,** given the entries around it: the check passes exactly when each entry is
 later than the one before, and can start from where that left the person. Finding those entries and
 acting on the check are only tested, against a judge of the person's whole record.
 
 **Checked by the database on every write:**
 - A step leaves enough adults in each room that a child entered or an adult left. It counts from the
-  saved entries, and trusts the service for the center's date. A step that an older build saved has
-  none, so there a child may count as a day older. A correction's entries are exempt.
+  saved entries, leaves out overdue adults, and trusts the service for the center's date. A step that
+  an older build saved has none, so there a child may count as a day older. A correction's entries
+  and an overdue adult's steps are exempt.
 - A pickup names a guardian who was authorized for that child at its time.
 - An authorization is never deleted or changed, apart from being revoked once, after its pickups.
 - A step, an authorization, a revocation and a ratio table are dated by the latest turn, and turns
@@ -128,7 +149,7 @@ acting on the check are only tested, against a judge of the person's whole recor
 
 **Only tested:**
 - The answers about the past, and the whole service against a plain model of the spec, with
-  corrections, departures, birthdays and crashes.
+  corrections, departures, overdue adults, birthdays and crashes.
 - That simultaneous requests take turns, even across two copies of the server, and that a pickup
   that's sent again after a crash or a lost reply is saved once.
 - That a change which waits for its turn is dated after that wait.

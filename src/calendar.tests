@@ -48,6 +48,7 @@ test "a child who was born on the 31st gets the looser ratio on May 1, and not o
     _ = center.set_ratios([(0, 2), (15, 3)])
     ada = add_child("Ada", "2026-01-31")
     move_clock(day * 60 + 19h)  // It's 23:00 on April 30 at the center.
+    center.begin_new_shifts(open.ducks)
     expect outcome(send("/children/{ada}/arrival", open.ducks)) == "short_of_adults"
     move_clock(1h)
     expect outcome(send("/children/{ada}/arrival", open.ducks)) == "201"
@@ -64,6 +65,7 @@ test "a baby is still a baby once a clock that was a year ahead has been put rig
     move_clock(day * 365)
     _ = center.add_room("Hall")
     move_clock(0s - day * 365)
+    center.begin_new_shifts(open.ducks)
     expect outcome(open.ann.step("break_start")) == "short_of_adults"
   })
 }
@@ -85,6 +87,7 @@ test "wherever the clock has been, ages go by the date that it shows now" (setti
     var ahead = 0
     for days in settings + [184, 183] {
       move_clock(day * (days - ahead))
+      center.begin_new_shifts(open.ducks)
       ahead = days
       today = days_from_march(days)
       months = (today.year - 2026) * 12 + today.month - 9

@@ -109,6 +109,14 @@ pub fn Teacher.step(self, action: Str, room_id: Int? = none) -> Reply {
 // Has the director record an arrival or a move.
 pub fn send(path: Str, room_id: Int) -> Reply { director().post(path, to_room(room_id)) }
 
+// Signs each adult who is overdue in the room out, and in again.
+pub fn begin_new_shifts(room_id: Int) {
+  for id in ids_in(director().get("/rooms/{room_id}"), "overdue") {
+    expect director().post("/staff/{id}/departure", "").status() == 201
+    expect send("/staff/{id}/arrival", room_id).status() == 201
+  }
+}
+
 // A 409's code, or else the status.
 pub fn outcome(reply: Reply) -> Text {
   if reply.status() == 409 { reply.text_at("code") } else { "{reply.status()}" }

@@ -3,7 +3,8 @@ import json { Json }
 import ./ratios { Limit, Ratios }
 import ./steps { Person, Place, Step }
 
-pub type Who = child(months: Int) | adult
+// An adult who is `overdue` has been signed in too long to count (src/shifts.stet).
+pub type Who = child(months: Int) | adult | overdue(arrived_at: Moment)
 
 // Someone who is at the center or is coming, and the step that's proposed for them, if any.
 pub data Party { id: Int, who: Who, place: Place, step: Step? = none }
@@ -13,7 +14,7 @@ pub type When = before | after
 pub fn Party.person(self) -> Person {
   claim result.id == @id and (result.kind == :child) == (@who is :child(_))
 
-  if @who is :adult { Person.adult(@id) } else { Person.child(@id) }
+  if @who is :child(_) { Person.child(@id) } else { Person.adult(@id) }
 }
 
 fn Party.is_in(self, room_id: Int, when: When) -> Bool {
@@ -196,6 +197,9 @@ pub type Plan { pub readonly ratios: Ratios, pub readonly parties: List<Party> }
     if party.step is some(:arrival(_)) { party.place == :away }
   }
 
+  // An overdue adult can only depart.
+  claim every party in @parties { not is_past_shift(party) }
+
   // A room that an adult leaves, or that a child enters, has enough adults afterward.
   claim every party in @parties {
     every room_id: Int {
@@ -203,7 +207,7 @@ pub type Plan { pub readonly ratios: Ratios, pub readonly parties: List<Party> }
     }
   }
 
-pub type Refusal = out_of_place(Party) | uncovered(Cover)
+pub type Refusal = shift_over(staff_id: Int) | out_of_place(Party) | uncovered(Cover)
 
 fn Party.can_step(self) -> Bool {
   step = @step else return true
@@ -214,11 +218,15 @@ spec fn is_out_of_place(party: Party) -> Bool {
   party.step is some(step) and not steps.can_take(party.person().kind, party.place, step)
 }
 
+spec fn is_past_shift(party: Party) -> Bool {
+  party.who is :overdue(_) and party.step is not (none | some(:departure))
+}
+
 spec fn strains(party: Party, room_id: Int) -> Bool {
-  if party.who is :adult {
-    party.is_in(room_id, :before) and not party.is_in(room_id, :after)
-  } else {
-    party.is_in(room_id, :after) and not party.is_in(room_id, :before)
+  match party.who {
+    :adult => party.is_in(room_id, :before) and not party.is_in(room_id, :after)
+    :child(_) => party.is_in(room_id, :after) and not party.is_in(room_id, :before)
+    :overdue(_) => false
   }
 }
 
@@ -226,7 +234,11 @@ spec fn strains(party: Party, room_id: Int) -> Bool {
 // and a room that's short already can be put right a step at a time.
 fn Party.room_at_risk(self) -> Int? {
   step = try @step
-  if @who is :adult { @place.room_id() } else { step.place().room_id() }
+  match @who {
+    :adult => @place.room_id()
+    :child(_) => step.place().room_id()
+    :overdue(_) => none
+  }
 }
 
 pub fn approve(ratios: Ratios, parties: [Party]) -> Plan {
@@ -236,11 +248,26 @@ pub fn approve(ratios: Ratios, parties: [Party]) -> Plan {
   // Nothing is refused without cause.
   claim if fails {
     any party in parties {
-      is_out_of_place(party)
+      is_past_shift(party)
+        or is_out_of_place(party)
         or (party.room_at_risk() is some(room_id)
           and strains(party, room_id)
           and not is_safe(ratios, parties, room_id, :after))
     }
+  }
+
+  // An overdue adult can always sign out, however short their room is.
+  spec only_overdue_depart = every party in parties {
+    party.step is none
+      or (party.who is :overdue(_) and party.place != :away and party.step is some(:departure))
+  }
+
+  claim if only_overdue_depart { succeeds }
+
+  // Any other step of theirs gets the same refusal, whatever else is wrong with the steps.
+  claim (fails Refusal.shift_over(_)) == any party in parties { is_past_shift(party) }
+  claim if fails Refusal.shift_over(id) {
+    any party in parties { party.id == id and is_past_shift(party) }
   }
 
   // A refusal names someone whose step can't be taken, or a room that these steps would strain and
@@ -254,6 +281,12 @@ pub fn approve(ratios: Ratios, parties: [Party]) -> Plan {
 
   // Counting a room reads everyone, so it's done once however many steps strain that room.
   claim before of_room(_, _, counted, _) { not of_room(room_id: counted) called }
+
+  for party in parties {
+    if party.who is :overdue(_) and party.step is some(step) and step != :departure {
+      fail Refusal.shift_over(party.id)
+    }
+  }
 
   for party in parties {
     if not party.can_step() { fail Refusal.out_of_place(party) }

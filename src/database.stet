@@ -202,14 +202,64 @@ pub Migrations is db.Schema {
       "new.added_in is not null or new.at = (select last_turn_at from desk)",
     ),
     db_rules.on_insert("step_keeps_the_ratio", "entry", step_keeps_the_ratio),
+    db_rules.on_insert("step_is_covered", "entry", step_is_covered),
+    db_rules.drop("step_keeps_the_ratio"),
   ]
 }
 
 // Each room that a child entered or an adult left at this moment has enough adults. It counts from
 // the saved entries, so it doesn't rely on `floor.occupants`, `cover.approve` or `entries.record`.
+// Only an adult who arrived in the last 14 hours counts, or is missed on leaving.
 //
 // It doesn't ask whose entry this is, so a group that moves together is checked just once. An older
 // build saves no date, and gets the latest one that it could be anywhere.
+const step_is_covered: Literal = """
+  new.added_in is not null or not exists (
+    with live as not materialized (
+      select child_id, staff_id, action, room_id, at, added_in from entry where voided_in is null),
+    on_shift as not materialized (
+      select began.staff_id from live began
+      where began.action = 'arrival'
+        and began.at > new.at - interval '14 hours' and began.at <= new.at)
+    select 1
+    from (
+      select array_agg(strained.room_id) as room_ids
+      from (
+        select case
+          when step.child_id is not null then step.room_id
+          when exists (select 1 from on_shift where on_shift.staff_id = step.staff_id) then (
+            select earlier.room_id from live earlier
+            where earlier.staff_id = step.staff_id and earlier.at < step.at
+            order by earlier.at desc limit 1) end as room_id
+        from live step where step.at = new.at and step.added_in is null) strained
+      having count(strained.room_id) > 0) at_risk
+    cross join lateral (
+      select count(present.born_on) as children, count(*) - count(present.born_on) as adults,
+        age(
+          coalesce(new.local_day, (new.at at time zone 'UTC' + interval '14 hours')::date)::timestamp,
+          max(present.born_on)::timestamp) as youngest
+      from (
+        select child.born_on, latest.room_id from child cross join lateral (
+          select own.room_id from live own
+          where own.child_id = child.id and own.at <= new.at
+          order by own.at desc limit 1) latest
+        union all
+        select null, latest.room_id from staff cross join lateral (
+          select own.room_id from live own
+          where own.staff_id = staff.id and own.at <= new.at
+          order by own.at desc limit 1) latest
+        where exists (select 1 from on_shift where on_shift.staff_id = staff.id)) present
+      where present.room_id = any(at_risk.room_ids)
+      group by present.room_id) headcount
+    where headcount.children > headcount.adults::numeric * coalesce((
+      select band.children_per_adult from ratio_band band
+      where band.since = (select max(made.since) from ratio_band made where made.since <= new.at)
+        and band.from_months
+          <= (extract(year from headcount.youngest) * 12 + extract(month from headcount.youngest))::bigint
+      order by band.from_months desc limit 1), 0))
+  """
+
+// `step_is_covered` has replaced this, which is kept because its migration has run.
 const step_keeps_the_ratio: Literal = """
   new.added_in is not null or not exists (
     with live as not materialized (

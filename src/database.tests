@@ -137,7 +137,7 @@ fn force(person: Person, action: Str, room_id: Int? = none, day: Str? = "2027-03
     """)
 }
 
-const short: Text = "step_keeps_the_ratio"
+const short: Text = "step_is_covered"
 
 test "the database refuses to let an adult leave a room short" {
   with_open_center(open => {
@@ -194,6 +194,37 @@ test "the database counts no voided entry, and lets a short room be helped" {
   })
 }
 
+// Makes the next step that's forced fall at this moment.
+fn force_next_at(at: Moment) {
+  expect refuser("update desk set last_turn_at = {at - 1us}") is none
+}
+
+test "the database counts an adult for 14 hours from their latest arrival, and then lets them go" {
+  with_open_center(open => {
+    (ann, bo) = (Person.adult(open.ann.id), Person.adult(open.bo.id))
+    (ada, cy) =
+      (Person.child(add_child("Ada", center.baby)), Person.child(add_child("Cy", center.baby)))
+    move_clock(1h)
+    _ = open.ann.step("departure")
+    ends_at = center.moment_of(open.ann.step("arrival", open.bears)) + 14h
+
+    // Neither a move nor an arrival that's been voided starts her hours again.
+    move_clock(1h)
+    mistakes = [open.ann.step("departure"), open.ann.step("arrival", open.bears)]
+    for mistake in reverse mistakes { void_entry("/staff/{ann.id}", mistake.int_at("id")) }
+    _ = open.ann.step("move", open.ducks)
+
+    force_next_at(ends_at - 1us)
+    expect force(ada, "arrival", open.bears) == short  // Bo came an hour before her.
+    expect force(ada, "arrival", open.ducks) is none
+    expect force(cy, "arrival", open.ducks) == short
+    expect force(ann, "departure") is none and force(bo, "departure") is none
+
+    expect force(ann, "arrival", open.ducks) is none and force(cy, "arrival", open.ducks) is none
+    expect force(ann, "departure") == short
+  })
+}
+
 test "the database works out ages by the step's date, as the service does" {
   (born_on, too_young, old_enough) = each(
     ("2026-03-02", "2027-03-01", "2027-03-02"),
@@ -211,6 +242,7 @@ test "the database works out ages by the step's date, as the service does" {
 test "a step is saved with the center's date, and an older build's step needs none" {
   with_open_center(open => {
     move_clock(18h)  // It's March 2 in UTC.
+    center.begin_new_shifts(open.ducks)
     for _ in 0..2 { _ = open.admit(center.toddler, open.ducks) }
     expect test_db.rows("select distinct local_day from entry") == [[some("2027-03-01")]]
     expect force(Person.child(add_child("Cy", "2026-03-03")), "arrival", open.ducks, none) == short

@@ -49,6 +49,7 @@ test "a child grows older at the center's midnight, and not at UTC's" {
     for _ in 0..2 { _ = open.admit(center.toddler, open.ducks) }
     turning_one = add_child("Ada", "2026-03-02")
     wait(20h)
+    center.begin_new_shifts(open.ducks)
     expect outcome(send("/children/{turning_one}/arrival", open.ducks)) == "short_of_adults"
     wait(1h)
     expect outcome(send("/children/{turning_one}/arrival", open.ducks)) == "201"

@@ -7,12 +7,21 @@ import ./calendar
 import ./cover { Party, Plan, Who }
 import ./entries { Action }
 import ./refusals
+import ./shifts
 import ./steps { Person, Place }
 
 pub data Occupant { name: Text, party: Party }
 
-// A person with their latest entry, if they have one. Only a child has a birth date.
-data Found is Row { id: Int, name: Text, born_on: Date?, action: Action?, room_id: Int? }
+// A person with their latest entry, if they have one. Only a child has a birth date, and only an
+// adult the time of their latest arrival.
+data Found is Row {
+  id: Int,
+  name: Text,
+  born_on: Date?,
+  arrived_at: Moment?,
+  action: Action?,
+  room_id: Int?,
+}
 
 fn Found.place(self) -> Place {
   if @room_id is some(room_id) { return :room(room_id) }
@@ -24,14 +33,18 @@ pub fn occupants(edit tx: Tx, at: Moment, also: [Person] = []) -> List<Occupant>
   child_ids = also.filter_map(person => person.id_as(:child))
   staff_ids = also.filter_map(person => person.id_as(:adult))
   found = tx.all<Found>("""
-    select child.id, child.name, child.born_on, latest.action, latest.room_id
+    select child.id, child.name, child.born_on, latest.action, latest.room_id,
+      null::timestamptz as arrived_at
     from {access.children()} left join lateral (
       select entry.action, entry.room_id from {access.entries()}
       where entry.child_id = child.id and entry.at <= {at} order by entry.at desc limit 1
     ) latest on true
     where latest.room_id is not null or child.id = any({child_ids})
     union all
-    select staff.id, staff.name, null::date, latest.action, latest.room_id
+    select staff.id, staff.name, null::date, latest.action, latest.room_id, (
+      select entry.at from {access.entries()}
+      where entry.staff_id = staff.id and entry.action = 'arrival' and entry.at <= {at}
+      order by entry.at desc limit 1)
     from {access.staff()} left join lateral (
       select entry.action, entry.room_id from {access.entries()}
       where entry.staff_id = staff.id and entry.at <= {at} order by entry.at desc limit 1
@@ -45,7 +58,7 @@ pub fn occupants(edit tx: Tx, at: Moment, also: [Person] = []) -> List<Occupant>
     who: Who = if one.born_on is some(born_on) {
       :child(calendar.age_in_months(born_on, day))
     } else {
-      :adult
+      shifts.adult_at(at, one.place(), one.arrived_at)
     }
 
     Occupant { name: one.name, party: Party { id: one.id, who, place: one.place() } }

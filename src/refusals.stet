@@ -1,11 +1,16 @@
 // Words for why a step is refused.
 import error
 import ./cover { Cover, Refusal }
+import ./shifts
 import ./steps { Person, Place }
 import ./timeline { Fault }
 
 pub fn explain(refusal: Refusal) -> error.Error {
   match refusal {
+    :shift_over(id) => error.conflict(
+      "Adult {id} arrived {shifts.max_hours} or more hours ago, and has to sign out and in again.",
+      code: "shift_over",
+    )
     :out_of_place(party) => out_of_place(party.person(), party.place)
     :uncovered(cover) => uncovered(cover)
   }

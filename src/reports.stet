@@ -23,12 +23,14 @@ pub fn add_routes(edit router: access.Router) {
 
 data ChildPresent is Json { id: Int, name: Text, age_months: Int }
 data AdultPresent is Json { id: Int, name: Text }
+data AdultOverdue is Json { id: Int, name: Text, arrived_at: Moment }
 
 data RoomReport is Json {
   name: Text,
   at: Moment,
   children: List<ChildPresent>,
   adults: List<AdultPresent>,
+  overdue: List<AdultOverdue>,
   ratio: Cover,
 }
 
@@ -47,21 +49,24 @@ fn show_room_then(_: Director, edit tx: Tx, id: Int, asked: AskedMoment) -> Room
 fn report(edit tx: Tx, room_id: Int, at: Moment) -> RoomReport {
   room = rooms.find(edit tx, room_id)
   present = floor.occupants(edit tx, at).filter(one => one.party.place == :room(room_id))
-  var children = List<ChildPresent>(), adults = List<AdultPresent>()
+  var children = List<ChildPresent>(), adults = List<AdultPresent>(), overdue = List<AdultOverdue>()
   for one in present {
     match one.party.who {
       :child(age_months) =>
         children.push(ChildPresent { id: one.party.id, name: one.name, age_months })
       :adult => adults.push(AdultPresent { id: one.party.id, name: one.name })
+      :overdue(arrived_at) =>
+        overdue.push(AdultOverdue { id: one.party.id, name: one.name, arrived_at })
     }
   }
 
   ratios = ratio_tables.in_force(edit tx, at)
   ratio = cover.of_room(ratios, present.map(one => one.party), room_id)
-  RoomReport { name: room.name, at, children, adults, ratio }
+  RoomReport { name: room.name, at, children, adults, overdue, ratio }
 }
 
-// The rooms that lack adults. No step can cause that, but a new table or a correction can.
+// The rooms that lack adults. No step can cause that, but a new table, a correction or an adult's
+// becoming overdue can.
 pub data Shortages is Json { shortages: List<Cover> }
 
 fn show_shortages(_: AnyStaff, edit tx: Tx) -> Shortages {

@@ -22,6 +22,8 @@ test "a forgotten sign-out covers no room the next day" {
     expect outcome(ann.step("arrival", open.ducks)) == "shift_over"
     expect outcome(ann.step("move", open.bears)) == "shift_over"
     expect outcome(ann.step("break_start")) == "shift_over"
+    expect ann.step("break_start").text_at("error")
+      == "Adult 2 arrived 14 or more hours ago, and has to sign out and in again."
     expect director().get("/staff/{ann.id}/entries").int_at("items.size") == 1
 
     expect outcome(ann.step("departure")) == "201"

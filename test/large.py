@@ -20,7 +20,8 @@ with running() as server:
         return reply
 
     # Two hundred teachers have each worked a shift a day, and every child has arrived in room 1.
-    # Only a correction can give an entry a past time.
+    # Two hundred more have taken a break a day, and never signed out. Only a correction can give an
+    # entry a past time.
     subprocess.run(["psql", "-q", "-v", "ON_ERROR_STOP=1", os.environ["DATABASE_URL"]], check=True, text=True, input=f"""
         insert into room (name) values ('Ducks'), ('Bears');
         insert into staff (name, role) select 'Teacher', 'teacher' from generate_series(1, 200);
@@ -34,6 +35,14 @@ with running() as server:
           select id, 'arrival', id % 2 + 1, now() - interval '1 hour', 1, 1 from staff;
         insert into entry (child_id, action, room_id, at, recorded_by, added_in)
           select id, 'arrival', 1, now() - interval '1 hour', 1, 1 from child;
+        insert into staff (name, role) select 'Forgetful', 'teacher' from generate_series(1, 200);
+        insert into entry (staff_id, action, room_id, at, recorded_by, added_in)
+          select id, 'arrival', 2, now() - {DAYS + 1} * interval '24 hours', 1, 1 from staff where name = 'Forgetful';
+        insert into entry (staff_id, action, room_id, at, recorded_by, added_in)
+          select id, action, room_id, now() - day * interval '24 hours' + hour * interval '1 hour', 1, 1
+          from staff, generate_series(1, {DAYS}) day,
+            (values ('break_start', null, 4), ('break_end', 2, 5)) rest (action, room_id, hour)
+          where name = 'Forgetful';
         analyze staff, child, entry
         """)
 
@@ -43,7 +52,9 @@ with running() as server:
 
     moves = [{"id": child, "room_id": 2} for child in range(1, MOVERS + 1)]
     assert len(timed("the largest move", "POST", "/moves", {"children": moves})["entries"]) == MOVERS
-    assert len(timed("a full room", "GET", "/rooms/2")["children"]) == MOVERS
+    full = timed("a full room", "GET", "/rooms/2")
+    assert [len(full[key]) for key in ["children", "adults", "overdue"]] == [MOVERS, 101, 200]
+    timed("an overdue departure", "POST", f"/staff/{full['overdue'][0]['id']}/departure")
 
     now = datetime.datetime.now(datetime.timezone.utc)
 
