@@ -1,8 +1,10 @@
 import keys
 import time
-import server/scenarios { Reply, wait }
+import server/scenarios { Reply, move_clock, wait }
 import server/test_db
-import ./center { add_guardian, director, outcome, send, with_open_center }
+import ./center {
+  OpenCenter, add_guardian, director, first_day, history, ids_in, outcome, send, with_open_center,
+}
 import ./story { Deed, Line }
 
 with scenarios
@@ -295,4 +297,59 @@ test "corrections are taken exactly when no entry would be before the child's bi
 
 fn midnight(day: Int) -> Moment {
   time.parse("2027-01-{day}T00:00:00-06:00") else panic("it's a time")
+}
+
+// ## A child who left without an authorized pickup
+
+fn exit_at(clock: Str, ids: Str = "") -> Text {
+  "\{\"at\":\"{first_day(clock)}\",\"action\":\"unauthorized_exit\"{ids}}"
+}
+
+// It's 16:00. Ann has been with the Ducks since 07:00, and Ben since 08:00.
+fn with_ben(scene: fn(OpenCenter, Str)) {
+  center.with_empty_center(open => {
+    move_clock(4h)
+    _ = open.ann.step("arrival", open.ducks)
+    move_clock(1h)
+    ben = "/children/{open.admit(center.yearling, open.ducks)}"
+    move_clock(8h)
+    scene(open, ben)
+  })
+}
+
+test "the director records that a child left without an authorized pickup, and can void that" {
+  with_ben((open, ben) => {
+    corrected = amend(ben, [], [exit_at("15:00:00")])
+    expect outcome(corrected) == "201"
+    expect ids_in(history(open.ducks, first_day("14:59:59")), "children") == [1]
+    expect history(open.ducks, first_day("15:00:00")).json_at("children") == "[]"
+
+    newest = json.decode<Entry>(director().get("{ben}/entries").json_at("items.0"))
+    expect newest.action.name == "unauthorized_exit" and newest.added_in == corrected.int_at("id")
+    expect newest.guardian_id is none and newest.room_id is none
+    expect director().get("{ben}/guardians").json_at("items") == "[]"
+    expect outcome(open.ann.step("departure")) == "201"
+
+    voided = amend(ben, [newest.id])
+    expect voided.int_at("shortages.0.room_id") == open.ducks
+    expect ids_in(director().get("/rooms/{open.ducks}"), "children") == [1]
+  })
+}
+
+test "an unauthorized exit is only a child's, from a room, in a director's correction" {
+  with_ben((open, ben) => {
+    expect outcome(amend(ben, [], [exit_at("07:30:00")])) == "out_of_place"
+    expect outcome(amend("/staff/{open.ann.id}", [], [exit_at("15:00:00")])) == "out_of_place"
+    mae = add_guardian("Mae", 1)
+    for ids in [",\"guardian_id\":{mae}", ",\"room_id\":{open.ducks}"] {
+      expect outcome(amend(ben, [], [exit_at("15:00:00", ids)])) == "400"
+    }
+
+    expect outcome(amend(ben, [], [exit_at("17:00:00")])) == "400"
+    body = "\{\"reason\":\"His uncle took him\",\"add\":[{exit_at("15:00:00")}]}"
+    expect outcome(open.ann.client.post("{ben}/corrections", body)) == "403"
+    expect outcome(director().post("{ben}/unauthorized_exit", "")) == "404"
+    expect test_db.rows("select action from entry") == [[some("arrival")], [some("arrival")]]
+    expect director().get("/corrections").json_at("items") == "[]"
+  })
 }
