@@ -184,9 +184,19 @@ const deeds: List<Deed> = [
   :break_end(2),
   :departure,
   :pickup(1),
+  :unauthorized_exit,
 ]
 
 const child_day: List<Deed> = [:arrival(1), :move(2), :pickup(1), :arrival(2), :move(1)]
+
+const bad_day: List<Deed> = [
+  :arrival(1),
+  :unauthorized_exit,
+  :arrival(2),
+  :move(1),
+  :unauthorized_exit,
+]
+
 const adult_day: List<Deed> = [:arrival(1), :break_start, :break_end(2), :departure, :arrival(1)]
 
 // Expects the verdict that the whole record would get, and then puts the record back as it was.
@@ -202,7 +212,7 @@ fn try_out(whose: Str, edit lines: List<Line>, void: [Line], add: [Line]) {
 
 test "a correction is taken exactly when the person's whole record would still make sense" {
   set_time_limit(2m)
-  (whose, day) = each(("/children/1", child_day), ("/staff/1", adult_day))
+  (whose, day) = each(("/children/1", child_day), ("/children/1", bad_day), ("/staff/1", adult_day))
   with_open_center(_ => {
     _ = add_guardian("Mae", center.add_child("Ada", center.baby))
     opening = center.moment_of(director().get("/rooms/1"))

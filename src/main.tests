@@ -40,7 +40,7 @@ type ChildId = Int where 1 <= it <= 5
 type Back = Int where 0 <= it <= 7
 
 // An adult who leaves takes a break, and a child is picked up.
-type Aim = go(RoomId) | leave(GuardianId) | depart
+type Aim = go(RoomId) | leave(GuardianId) | depart | slip_out
 
 type Event =
   | step(Someone, Aim)
@@ -128,11 +128,14 @@ fn deed_for(one: Someone, last: Deed, aim: Aim) -> Deed {
     :go(room_id) => if last is :break_start { :break_end(room_id) } else { :arrival(room_id) }
     :leave(guardian_id) => if one.is_child() { :pickup(guardian_id) } else { :break_start }
     :depart => if one.is_child() { :pickup(1) } else { :departure }
+    :slip_out => :unauthorized_exit
   }
 }
 
 // What the service should answer if these people all did this now.
 fn Model.verdict(self, people: [Someone], deed: Deed) -> Text {
+  if deed == :unauthorized_exit { return "404" }  // Only a correction can record one.
+
   line = Line { at: @soon(), deed }
   if deed != :departure and people.any(one => @is_overdue(one, line.at)) { return "shift_over" }
 
@@ -401,6 +404,21 @@ test "the service agrees with the model as shifts run out, and are corrected" {
     :correct(:bo, void: 0, add: none),
     :correct(:bo, void: 0, add: none),  // With his departure void too, he's overdue again.
     :step(:bo, :go(2)),
+    :step(:ann, :depart),
+  ])
+}
+
+test "the service agrees with the model about a child who is taken without authority" {
+  play_all([
+    :step(:baby, :leave(3)),  // Refused, as that guardian isn't authorized.
+    :step(:baby, :slip_out),  // The desk has no such route.
+    :correct(:baby, void: none, add: (1, :leave(3))),  // It can't pass for a pickup afterward.
+    :correct(:baby, void: none, add: (2, :slip_out)),
+    :step(:baby, :leave(1)),  // She's gone already.
+    :step(:baby, :go(1)),
+    :step(:baby, :leave(3)),              // The exit authorized nobody.
+    :correct(:baby, void: 1, add: none),  // Without the exit, she would have arrived twice.
+    :correct(:baby, void: none, add: (0, :slip_out)),
     :step(:ann, :depart),
   ])
 }

@@ -11,6 +11,7 @@ pub type Deed =
   | break_end(room_id: Int)
   | departure
   | pickup(guardian_id: Int)
+  | unauthorized_exit
 
 pub data Line { at: Moment, deed: Deed, id: Int = 0 }
 
@@ -26,15 +27,16 @@ pub fn Deed.action(self) -> Str {
     :break_end(_) => "break_end"
     :departure => "departure"
     :pickup(_) => "pickup"
+    :unauthorized_exit => "unauthorized_exit"
   }
 }
 
 // Someone who has never come is taken to have departed.
 pub fn may_follow(is_child: Bool, last: Deed, next: Deed) -> Bool {
-  if last is :departure | :pickup(_) { return next is :arrival(_) }
+  if last is :departure | :pickup(_) | :unauthorized_exit { return next is :arrival(_) }
   if last is :break_start { return next is :break_end(_) | :departure }
   if next is :move(room_id) { return last.room_id() != room_id }
-  if is_child { next is :pickup(_) } else { next is :break_start | :departure }
+  if is_child { next is :pickup(_) | :unauthorized_exit } else { next is :break_start | :departure }
 }
 
 // The code of the first thing that's wrong with the record, if anything is.
