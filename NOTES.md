@@ -5,17 +5,15 @@
   they go by recorded time, like the history. So someone who signs in then isn't overdue until the
   clock has caught up and 14 more hours have passed. The alternative is to save the clock's own
   reading with each arrival too, and judge the present by that.
-- **How is a pickup recorded if it really was by someone who wasn't authorized?** Here it can't be,
-  even as a correction. The child stays in the room until the director authorizes that person and
-  records a later pickup, or voids the stay. The alternative is a director's entry for an incident.
 
 ## Rules that must always hold
 1. No break, move, arrival or end of a shift leaves a room short of adults, even when requests come
    together. The refusal says why. An overdue adult's departure takes nobody from the count.
 2. The youngest child in a room sets its limit, and no child is watched at a looser ratio than their
    own age allows.
-3. A child is released only to a guardian who is authorized for that child at that moment. No
-   authorization is ever erased, and no revocation is moved or undone.
+3. At the desk, a child leaves only with a guardian who is authorized for that child at that moment.
+   Only a director can record anything else, afterward and with a reason, and it never reads as a
+   pickup. No authorization is ever erased, and no revocation is moved or undone.
 4. Nobody is ever recorded in two rooms at once.
 5. The director is told who really was in a room at a past moment, and the ratio that applied then.
    No entry is ever erased or rewritten.
@@ -56,7 +54,7 @@
 - Revoking a guardian for one child leaves them authorized for any other, such as a sibling. They
   can be authorized again, from that moment on.
 - An authorization can't be backdated, so a correction can't record a pickup by someone who wasn't
-  authorized at its time.
+  authorized at its time. That's an `unauthorized_exit`.
 - The past is shown with people's and rooms' names as they are now.
 - People and rooms are never deleted, and a role never changes.
 - A name has up to 200 characters, a reason up to 2,000, a request's body up to 64 KiB, and a page

@@ -14,7 +14,8 @@ http://127.0.0.1:8080 on a development database:
 
 DIRECTOR_TOKEN signs in the first director, who is staff member 1. TIME_ZONE says at which midnight
 children grow older. In production, also set DATABASE_URL, and HOST, PORT and HOSTS (the names that
-it answers to) as needed. Several copies can share one database. Keep their clocks right (see
+it answers to) as needed. Several copies can share one database. When you upgrade, stop
+the older ones, which count overdue adults and can't read an unauthorized exit. Keep their clocks right (see
 Limits), and kill a copy that stops answering `/healthz`, since each write that it had begun holds
 up everyone else's for three seconds.
 
@@ -64,7 +65,7 @@ Only a director may call these.
 | `PUT`, `DELETE /children/:id/guardians/:guardian_id` | Authorizes the guardian, or revokes that |
 | `GET /rooms/:id/history?at=TIME` | Who was in it then, and the ratio that applied. Send an RFC 3339 time, with `%2B` for a plus |
 | `GET /children/:id/entries`, `/staff/:id/entries` | Their entries, newest first, with the voided ones |
-| `POST /children/:id/corrections`, `/staff/:id/corrections` | `{reason, void: [entry ids], add: [{at, action, room_id or guardian_id}]}`. An action is named as its route is |
+| `POST /children/:id/corrections`, `/staff/:id/corrections` | `{reason, void: [entry ids], add: [{at, action, room_id or guardian_id}]}`. An action is named as its route is, or is `unauthorized_exit` (below) |
 | `POST /children/:id/birth_date` | `{reason, born_on}` |
 | `GET /corrections` | Who made each correction, when and why |
 
@@ -85,6 +86,16 @@ they take. From then until they depart they are overdue, and count in no room, n
 No entry is made for that. The room where they're recorded lists them in `overdue`, as
 `{id, name, arrived_at}`, and may become short. Their departure is never refused for a ratio, and
 they can then arrive afresh. Any other step of theirs gets `shift_over`. Children are never overdue.
+
+## A child who left without an authorized pickup
+
+The director records that afterward, by a correction whose reason tells how:
+
+    call POST /children/1/corrections '{"reason": "Her uncle took her", "add": [{"at": "TIME", "action": "unauthorized_exit"}]}'
+
+The entry has no route of its own, and authorizes nobody. It takes neither `room_id` nor
+`guardian_id` (400), and can only be a child's, from a room (409 `out_of_place`). From its moment the
+child is away, and may arrive again. It's listed under its own name, and can be voided like any other.
 
 ## Limits
 
@@ -141,6 +152,7 @@ acting on the check are only tested, against a judge of the person's whole recor
   an older build saved has none, so there a child may count as a day older. A correction's entries
   and an overdue adult's steps are exempt.
 - A pickup names a guardian who was authorized for that child at its time.
+- An unauthorized exit is a child's, belongs to a correction, and names no guardian.
 - An authorization is never deleted or changed, apart from being revoked once, after its pickups.
 - A step, an authorization, a revocation and a ratio table are dated by the latest turn, and turns
   never run backward.
@@ -149,7 +161,7 @@ acting on the check are only tested, against a judge of the person's whole recor
 
 **Only tested:**
 - The answers about the past, and the whole service against a plain model of the spec, with
-  corrections, departures, overdue adults, birthdays and crashes.
+  corrections, departures, overdue adults, unauthorized exits, birthdays and crashes.
 - That simultaneous requests take turns, even across two copies of the server, and that a pickup
   that's sent again after a crash or a lost reply is saved once.
 - That a change which waits for its turn is dated after that wait.

@@ -209,13 +209,15 @@ pub type Plan { pub readonly ratios: Ratios, pub readonly parties: List<Party> }
 
 pub type Refusal = shift_over(staff_id: Int) | out_of_place(Party) | uncovered(Cover)
 
+// An unauthorized exit can happen, but it's never approved.
 fn Party.can_step(self) -> Bool {
   step = @step else return true
-  steps.can_take(@person().kind, @place, step)
+  step != :unauthorized_exit and steps.can_take(@person().kind, @place, step)
 }
 
 spec fn is_out_of_place(party: Party) -> Bool {
-  party.step is some(step) and not steps.can_take(party.person().kind, party.place, step)
+  party.step is some(step)
+    and (step is :unauthorized_exit or not steps.can_take(party.person().kind, party.place, step))
 }
 
 spec fn is_past_shift(party: Party) -> Bool {

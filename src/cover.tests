@@ -63,6 +63,7 @@ test "a step has to start from where the person is" {
     child(12, :away, :move(1)),
     child(12, :away, :pickup(1)),
     child(12, :room(1), :departure),
+    child(12, :room(1), :unauthorized_exit),
     child(12, :room(1), :break_start),
     adult(:room(1), :move(1)),
     adult(:room(1), :break_end(2)),

@@ -204,6 +204,18 @@ pub Migrations is db.Schema {
     db_rules.on_insert("step_keeps_the_ratio", "entry", step_keeps_the_ratio),
     db_rules.on_insert("step_is_covered", "entry", step_is_covered),
     db_rules.drop("step_keeps_the_ratio"),
+    // entry_check1 is the name that Postgres gave to the check of a child's actions.
+    db.step(
+      "allow_unauthorized_exit",
+      """
+        alter table entry
+          drop constraint entry_check1,
+          add constraint entry_check1 check (
+            child_id is null or action in ('arrival', 'move', 'pickup')
+            or (action = 'unauthorized_exit' and added_in is not null)) not valid
+        """,
+    ),
+    db.step("validate_child_actions", "alter table entry validate constraint entry_check1"),
   ]
 }
 

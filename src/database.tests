@@ -9,12 +9,17 @@ import ./steps { Person }
 with scenarios
 with Keys, keys.KeyChecks = center.fake_keys()
 
-// Returns the name of the rule or index that refused the statement, or none if it was saved.
+// Returns the name of the rule, check or index that refused the statement, or none if it was saved.
 fn refuser(statement: sql.Statement) -> Text? {
   with db.Pool = db.new_pool(), db.Db = test_db.of_scene() {
     _ = db.execute(statement) catch e {
       if e.cause is :duplicate(index) { return index }
-      return e.operator_message().trim_prefix("it broke the rule ")
+      message = e.operator_message()
+      if message.strip_prefix("a value is invalid (violates ") is some(name) {
+        return name.trim_suffix(")")
+      }
+
+      return message.trim_prefix("it broke the rule ")
     }
   }
 
@@ -37,6 +42,27 @@ test "the database refuses a pickup by someone who isn't authorized" {
     expect release_to(former) == "pickup_is_authorized"
     expect release_to(neighbor) == "pickup_is_authorized"
     expect release_to(mae) is none
+  })
+}
+
+fn add_exit(person: Person, added_in: Int?, guardian_id: Int? = none) -> Text? {
+  refuser("""
+    insert into entry (child_id, staff_id, action, guardian_id, at, recorded_by, added_in)
+    select {person.id_as(:child)}::bigint, {person.id_as(:adult)}::bigint, 'unauthorized_exit',
+      {guardian_id}::bigint, last_turn_at, 1, {added_in}::bigint
+    from desk
+    """)
+}
+
+test "the database takes an unauthorized exit only for a child, in a correction, with no guardian" {
+  with_open_center(open => {
+    ada = open.admit(center.baby, open.ducks)
+    mae = add_guardian("Mae", ada)
+    void_entry("/staff/{open.bo.id}", 2)
+    expect add_exit(Person.child(ada), added_in: none) == "entry_check1"
+    expect add_exit(Person.adult(open.ann.id), added_in: 1) == "entry_check2"
+    expect add_exit(Person.child(ada), added_in: 1, guardian_id: mae) == "entry_check4"
+    expect add_exit(Person.child(ada), added_in: 1) is none
   })
 }
 

@@ -12,7 +12,7 @@ import ./guardians
 import ./steps { Person, Place, Step }
 import ./timeline { Timed }
 
-pub type Action = arrival | move | break_start | break_end | departure | pickup
+pub type Action = arrival | move | break_start | break_end | departure | pickup | unauthorized_exit
 pub Action is Json, Row
 
 // A Step as it's stored and sent.
@@ -28,6 +28,7 @@ fn StepFields.of(step: Step) -> StepFields {
     :break_end(room_id) => StepFields { action: :break_end, room_id }
     :departure => StepFields { action: :departure }
     :pickup(guardian_id) => StepFields { action: :pickup, guardian_id }
+    :unauthorized_exit => StepFields { action: :unauthorized_exit }
   }
 }
 
@@ -40,6 +41,7 @@ pub fn StepFields.step(self) -> Step? {
     (:break_end, some(room_id), none) => Step.break_end(room_id)
     (:departure, none, none) => Step.departure
     (:pickup, none, some(guardian_id)) => Step.pickup(guardian_id)
+    (:unauthorized_exit, none, none) => Step.unauthorized_exit
     else => none
   }
 }

@@ -25,6 +25,7 @@ pub type Step =
   | break_end(room_id: Int)
   | departure
   | pickup(guardian_id: Int)
+  | unauthorized_exit  // A child left without an authorized pickup. Only a correction has one.
 
 // Where the step leaves a person.
 pub fn Step.place(self) -> Place {
@@ -34,13 +35,15 @@ pub fn Step.place(self) -> Place {
   match self {
     :arrival(room_id) | :move(room_id) | :break_end(room_id) => :room(room_id)
     :break_start => :on_break
-    :departure | :pickup(_) => :away
+    :departure | :pickup(_) | :unauthorized_exit => :away
   }
 }
 
 pub fn can_take(kind: Kind, from: Place, step: Step) -> Bool {
-  // A child who is here stays in some room until a guardian picks them up.
-  claim if result and kind == :child { step.place() is :room(_) or step is :pickup(_) }
+  // A child who is here stays in some room until an entry says how they left.
+  claim if result and kind == :child {
+    step.place() is :room(_) or step is :pickup(_) | :unauthorized_exit
+  }
 
   // Nobody arrives or comes back from a break while they're in a room.
   claim if result and from is :room(_) { step is not (:arrival(_) | :break_end(_)) }
@@ -50,7 +53,11 @@ pub fn can_take(kind: Kind, from: Place, step: Step) -> Bool {
     :away => step is :arrival(_)
     :on_break => kind == :adult and step is :break_end(_) | :departure
     :room(current) => (step is :move(room_id) and room_id != current)
-      or if kind == :child { step is :pickup(_) } else { step is :break_start | :departure }
+      or if kind == :child {
+        step is :pickup(_) | :unauthorized_exit
+      } else {
+        step is :break_start | :departure
+      }
   }
 
   match step {
@@ -59,6 +66,6 @@ pub fn can_take(kind: Kind, from: Place, step: Step) -> Bool {
     :break_start => kind == :adult and from is :room(_)
     :break_end(_) => kind == :adult and from == :on_break
     :departure => kind == :adult and from != :away
-    :pickup(_) => kind == :child and from is :room(_)
+    :pickup(_) | :unauthorized_exit => kind == :child and from is :room(_)
   }
 }
