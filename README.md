@@ -14,10 +14,10 @@ http://127.0.0.1:8080 on a development database:
 
 DIRECTOR_TOKEN signs in the first director, who is staff member 1. TIME_ZONE says at which midnight
 children grow older. In production, also set DATABASE_URL, and HOST, PORT and HOSTS (the names that
-it answers to) as needed. Several copies can share one database. When you upgrade, stop
-the older ones, which count overdue adults and can't read an unauthorized exit. Keep their clocks right (see
+it answers to) as needed. Several copies can share one database. Keep their clocks right (see
 Limits), and kill a copy that stops answering `/healthz`, since each write that it had begun holds
-up everyone else's for three seconds.
+up everyone else's for three seconds. Stop older builds when you upgrade, since they count overdue
+adults and can't read an unauthorized exit.
 
 With the same DIRECTOR_TOKEN in another shell:
 

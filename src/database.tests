@@ -4,6 +4,7 @@ import sql
 import server/scenarios { move_clock }
 import server/test_db
 import ./center { add_child, add_guardian, director, with_open_center }
+import ./main
 import ./steps { Person }
 
 with scenarios
@@ -285,4 +286,34 @@ test "the database refuses a step at any time but the latest turn's" {
       """)
       == "step_is_recorded_now"
   })
+}
+
+// Ann and Ben have been in the Ducks' room since yesterday morning.
+const old_rows: Sql = """
+  insert into room (name) values ('Ducks');
+  insert into staff (name, role) values ('Ann', 'teacher');
+  insert into child (name, born_on) values ('Ben', '2026-02-01');
+  update desk set last_turn_at = '2027-02-28T14:00:00Z';
+  insert into ratio_band select last_turn_at, 1, 0, 4 from desk;
+  insert into entry (staff_id, child_id, action, room_id, at, recorded_by)
+  select staff_id, child_id, 'arrival', 1, last_turn_at, 1
+  from desk, (values (2, null), (null, 1)) person (staff_id, child_id)
+  """
+
+test "entries from before adults could be overdue are judged by that rule, and can be put right" {
+  old_steps = Migrations.steps[..30]  // The last of these is step_keeps_the_ratio.
+  test_db.run(
+    main.main,
+    old_steps,
+    settings: ["TIME_ZONE=America/Chicago"],
+    inserts: [old_rows],
+    () => {
+      ducks = director().get("/rooms/1")
+      expect center.ids_in(ducks, "overdue") == [2] and ducks.text_at("ratio.status") == "short"
+      expect director().post("/staff/2/departure", "").status() == 201
+
+      exit = `{"reason":"His uncle took him","add":[{"at":"2027-02-28T21:00:00Z","action":"unauthorized_exit"}]}`
+      expect director().post("/children/1/corrections", exit).json_at("shortages") == "[]"
+    },
+  )
 }

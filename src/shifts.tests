@@ -1,5 +1,6 @@
 // Adults who went home without signing out.
 import keys
+import time
 import server/scenarios { move_clock }
 import ./center {
   OpenCenter, add_child, director, first_day, history, ids_in, outcome, send, with_empty_center,
@@ -109,5 +110,30 @@ test "an adult who becomes overdue on a break can only depart" {
     }
 
     expect outcome(open.ann.step("departure")) == "201"
+  })
+}
+
+test "the 14 hours are elapsed time, on the nights when the clocks change too" {
+  (evening, morning) = each(
+    ("2026-03-07T20:00:00-06:00", "2026-03-08T11:00:00-05:00"),
+    ("2026-10-31T20:00:00-05:00", "2026-11-01T09:00:00-06:00"),
+  )
+  (some(arrived_at), some(ends_at)) =
+    (time.parse(evening), time.parse(morning)) else panic("they're times")
+  with_empty_center(open => {
+    add_lines("/staff/{open.ann.id}", [Line { at: arrived_at, deed: :arrival(open.ducks) }])
+    expect ids_in(history(open.ducks, ends_at - 1us), "adults") == [open.ann.id]
+    expect ids_in(history(open.ducks, ends_at), "overdue") == [open.ann.id]
+  })
+}
+
+test "setting the clock back doesn't make an adult count again once a later write is saved" {
+  with_empty_center(open => {
+    _ = open.ann.step("arrival", open.ducks)
+    move_clock(15h)
+    ada = add_child("Ada", center.yearling)
+    move_clock(0s - 2h)
+    expect outcome(send("/children/{ada}/arrival", open.ducks)) == "short_of_adults"
+    expect ids_in(director().get("/rooms/{open.ducks}"), "overdue") == [open.ann.id]
   })
 }
