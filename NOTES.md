@@ -1,10 +1,9 @@
 # Notes
 
 ## Open questions about the spec
-- **Should the 14 hours run while recorded time stands still, after a clock was far ahead?** Here
-  they go by recorded time, like the history. So someone who signs in then isn't overdue until the
-  clock has caught up and 14 more hours have passed. The alternative is to save the clock's own
-  reading with each arrival too, and judge the present by that.
+- **Which day is "today" for a report, while recorded time is ahead of the clock?** Here both today
+  and the present go by recorded time, so a report reaches every moment that the history does. By the
+  clock's date, entries made since the clock was ahead could be out of every report's reach.
 
 ## Rules that must always hold
 1. No break, move, arrival or end of a shift leaves a room short of adults, even when requests come
@@ -21,6 +20,11 @@
    was changed.
 7. No step is allowed, and no room is called covered at any moment, on the strength of an adult whose
    latest arrival was 14 hours or more before.
+8. At every moment of a period, the log, the lapses and the attendance agree with the rooms' history.
+   No lapse is left out, however brief, and none is invented.
+9. A report shows one state of the record. A group move or a correction that's saved meanwhile is in
+   it whole or not at all.
+10. A report changes nothing, and no step at the desk has to wait its turn behind one.
 
 ## Other rules
 - An arrival at a full room is refused, like a move. Bring in another adult or choose another room.
@@ -36,6 +40,8 @@
   correction can give another time, and never a future one.
 - Recorded time never runs backward. If the clock is set back, it stands almost still until the
   clock catches up. So after a clock was far ahead, entries keep that time until then.
+- The 14 hours go by recorded time. So someone who signs in while it stands still isn't overdue until
+  the clock has caught up and 14 more hours have passed.
 - Nobody counts as older than the clock's date makes them, so a clock that's wrongly behind makes
   the ratios stricter until it's put right.
 - Nobody is signed out at closing time. A child whose pickup was forgotten counts as present until
@@ -56,6 +62,11 @@
 - An authorization can't be backdated, so a correction can't record a pickup by someone who wasn't
   authorized at its time. That's an `unauthorized_exit`.
 - The past is shown with people's and rooms' names as they are now.
+- A room's log for a time before the room was added shows it empty and covered.
+- A report from today that's asked for at the very first moment of the day has `end` equal to `start`,
+  and lists nothing.
+- A visit that's still open is `corrected` by a voided entry of any time from its arrival on. A
+  corrected birth date marks no visit.
 - People and rooms are never deleted, and a role never changes.
 - A name has up to 200 characters, a reason up to 2,000, a request's body up to 64 KiB, and a page
   up to 200 items. No two rooms have the same name.
