@@ -158,9 +158,9 @@ pub fn first_at(edit tx: Tx, person: Person) -> Moment? {
   tx.one<Moment>("select at from {access.entries()} where {is_about(person)} order by at limit 1")
 }
 
-data TimedRow is Row { at: Moment, fields: StepFields }
+pub data TimedRow is Row { at: Moment, fields: StepFields }
 
-fn TimedRow.timed(self) -> Timed {
+pub fn TimedRow.timed(self) -> Timed {
   Timed { at: @at, step: @fields.step() else panic("the table's checks give each action its id") }
 }
 

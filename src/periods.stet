@@ -9,6 +9,13 @@ const max_days = 31
 // It includes its start and not its end.
 pub data Span { start: Moment, end: Moment }
 
+pub fn Span.is_empty(self) -> Bool { @end <= @start }
+
+// The part that's before a moment, and the rest. Either may be empty.
+pub fn Span.split_at(self, at: Moment) -> (Span, Span) {
+  (Span { start: @start, end: min(@end, at) }, Span { start: max(@start, at), end: @end })
+}
+
 // Days by the center's calendar, both included.
 pub data Days is http.Query { from: Date, to: Date }
 

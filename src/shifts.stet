@@ -15,3 +15,6 @@ pub fn adult_at(at: Moment, place: Place, arrived_at: Moment?) -> Who {
   since = arrived_at else panic("a person's record begins with an arrival")
   if at - since < 1h * max_hours { :adult } else { :overdue(since) }
 }
+
+// The first moment at which someone who arrived then is overdue.
+pub fn overdue_from(arrived_at: Moment) -> Moment { arrived_at + 1h * max_hours }
