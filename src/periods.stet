@@ -16,6 +16,9 @@ pub fn Span.split_at(self, at: Moment) -> (Span, Span) {
   (Span { start: @start, end: min(@end, at) }, Span { start: max(@start, at), end: @end })
 }
 
+// One of a list, oldest first, in which each value holds until the next does.
+pub data Since<T> { at: Moment, value: T }
+
 // Days by the center's calendar, both included.
 pub data Days is http.Query { from: Date, to: Date }
 
