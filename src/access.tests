@@ -33,6 +33,7 @@ fn set_up(name: Str) -> Customer {
   _ = teacher.step("departure")
   _ = director().post("/children/{child}/birth_date", `{"reason":"Typo","born_on":"2026-08-01"}`)
   _ = director().get("/rooms/{first}/history?at={center.moment_of(pickup)}")
+  _ = director().get("/rooms/{first}/log?from=2027-03-01&to=2027-03-01")
 
   _ = director().delete("/staff/{leaver.id}/token")
 
@@ -45,6 +46,7 @@ fn set_up(name: Str) -> Customer {
         teacher.client,
         "GET /corrections /rooms/:id/history /children/:id/entries /staff/:id/entries",
       ),
+      (teacher.client, "GET /rooms/:id/log"),
       (leaver.client, "/* except /healthz"),
     ],
     never_changes: [

@@ -19,6 +19,7 @@ import ./children
 import ./guardians
 import ./desk
 import ./reports
+import ./inspection
 import ./corrections
 import ./staff
 
@@ -49,6 +50,7 @@ fn add_routes(edit router: access.Router) {
   guardians.add_routes(edit router)
   desk.add_routes(edit router)
   reports.add_routes(edit router)
+  inspection.add_routes(edit router)
   corrections.add_routes(edit router)
   router.health("/healthz", () => true)
 }

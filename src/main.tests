@@ -161,13 +161,7 @@ fn Model.verdict(self, people: [Someone], deed: Deed) -> Text {
 
 fn Model.step(edit self, one: Someone, aim: Aim) {
   deed = deed_for(one, @last_deed(one, @now()), aim)
-  body = if deed is :pickup(guardian_id) {
-    json.object().put("guardian_id", guardian_id).finish()
-  } else {
-    deed.room_id().map(id => center.to_room(id)) else ""
-  }
-
-  reply = director().post("{one.path()}/{deed.action()}", body)
+  reply = director().post("{one.path()}/{deed.action()}", deed.body())
   expect outcome(reply) == @verdict([one], deed)
   if reply.status() == 201 {
     @records[one].push(Line { at: center.moment_of(reply), deed, id: reply.int_at("id") })

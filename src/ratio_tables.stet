@@ -6,6 +6,7 @@ import sql { Row }
 import server/db { Tx }
 import server/verbs { Verbs }
 import ./access { AnyStaff, Director }
+import ./periods { Since, Span }
 import ./ratios { Band, Ratios }
 import ./reports { Shortages }
 
@@ -21,6 +22,26 @@ pub fn in_force(edit tx: Tx, at: Moment) -> Ratios {
     where since = (select max(since) from {access.ratio_bands()} where since <= {at})
     order by from_months
     """)
+  saved_table(bands)
+}
+
+// The table at the period's start, and each that was set later in it.
+pub fn during(edit tx: Tx, period: Span) -> List<Since<Ratios>> {
+  var tables: List<Since<Ratios>> = [
+    Since { at: period.start, value: in_force(edit tx, period.start) },
+  ]
+  later = tx.all<BandRow>("""
+    select * from {access.ratio_bands()} where since > {period.start} and since < {period.end}
+    order by since, from_months
+    """)
+  for rows in later.chunks_by(row => row.since) {
+    tables.push(Since { at: rows[0].since, value: saved_table(rows.map(row => row.band)) })
+  }
+
+  tables
+}
+
+fn saved_table(bands: [Band]) -> Ratios {
   Ratios.of(bands) else panic("only a table that's in order is saved")
 }
 

@@ -31,6 +31,15 @@ pub fn Deed.action(self) -> Str {
   }
 }
 
+// What's sent to take this step at the desk.
+pub fn Deed.body(self) -> Text {
+  if self is :pickup(guardian_id) {
+    return json.object().put("guardian_id", guardian_id).finish()
+  }
+
+  @room_id().map(id => center.to_room(id)) else ""
+}
+
 // Someone who has never come is taken to have departed.
 pub fn may_follow(is_child: Bool, last: Deed, next: Deed) -> Bool {
   if last is :departure | :pickup(_) | :unauthorized_exit { return next is :arrival(_) }
