@@ -1,23 +1,32 @@
-// The routes that answer an inspector about a day or a month.
+// The routes that answer an inspector about a day or a month. None of them may hold up the desk, so
+// each takes no turn, and gives up its connection before it computes on another thread.
+import error
 import json { Json }
 import server/db { Tx }
 import server/http
 import server/verbs { Verbs }
 import ./access { Director }
 import ./calendar
+import ./lapses
 import ./periods { Days, Span }
 import ./ratio_tables
-import ./rooms
+import ./rooms { Room }
 import ./stays
 import ./stretches { Past, Stretch }
 
-// None of these may hold up the desk. So each takes no turn, and reads one long snapshot, since
-// those get only a quarter of the connections. It then gives that up, and computes on another
-// thread.
-pub fn add_routes(edit router: access.Router) { router.read("GET /rooms/:id/log", show_log) }
+pub fn add_routes(edit router: access.Router) {
+  router.read("GET /rooms/:id/log", show_log)
+  router.read("GET /lapses", show_lapses)
+}
 
-fn period_of(edit tx: Tx, days: Days) -> Span {
-  days.period(calendar.center_zone(), access.now(edit tx))
+// Reads one state of the record. Long snapshots get only a quarter of the connections, so however
+// many reports are asked for, the desk has the rest.
+fn read_once<R>(days: Days, read_period: fn(edit Tx, Span) -> R fails error.Error) -> R {
+  var no_output = ()
+  db.long_snapshot(edit no_output, (tx, _) => {
+    period = days.period(calendar.center_zone(), access.now(edit tx))
+    read_period(edit tx, period)
+  })
 }
 
 fn read_past(edit tx: Tx, period: Span) -> Past {
@@ -28,12 +37,44 @@ fn read_past(edit tx: Tx, period: Span) -> Past {
 data RoomLog is Json { name: Text, start: Moment, end: Moment, stretches: List<Stretch> }
 
 fn show_log(_: Director, request: http.Request, id: Int, days: Days) -> RoomLog {
-  var no_output = ()
-  (room, past) = db.long_snapshot(edit no_output, (tx, _) => {
-    period = period_of(edit tx, days)
-    (rooms.find(edit tx, id), read_past(edit tx, period))
-  })
-
+  (room, past) =
+    read_once(days, (tx, period) => (rooms.find(edit tx, id), read_past(edit tx, period)))
   log = request.compute(() => stretches.of_room(past, id))
   RoomLog { name: room.name, start: past.period.start, end: past.period.end, stretches: log }
+}
+
+data RoomLapse {
+  room_id: Int,
+  name: Text,
+  start: Moment,
+  end: Moment,
+  seconds: Int,
+  adults_missing: Int?,
+}
+
+RoomLapse is Json { writes_null = true }
+
+data Lapses is Json { start: Moment, end: Moment, lapses: List<RoomLapse> }
+
+fn show_lapses(_: Director, request: http.Request, days: Days) -> Lapses {
+  (all_rooms, past) =
+    read_once(days, (tx, period) => (rooms.all(edit tx), read_past(edit tx, period)))
+  found = request.compute(() => {
+    all_rooms
+      .flat_map(room => lapses_of(past, room))
+      .sorted_by(lapse => (lapse.start, lapse.room_id))
+  })
+
+  Lapses { start: past.period.start, end: past.period.end, lapses: found }
+}
+
+fn lapses_of(past: Past, room: Room) -> List<RoomLapse> {
+  lapses.in_log(stretches.of_room(past, room.id)).map(lapse => RoomLapse {
+    room_id: room.id,
+    name: room.name,
+    start: lapse.start,
+    end: lapse.end,
+    seconds: (lapse.end - lapse.start).seconds(),
+    adults_missing: lapse.adults_missing,
+  })
 }

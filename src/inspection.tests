@@ -20,7 +20,7 @@ const eve: Str = "/children/2"
 const ben: Str = "/children/3"
 const cal: Str = "/children/4"
 
-const all_reports: List<Text> = ["/rooms/1/log"]
+const all_reports: List<Text> = ["/rooms/1/log", "/lapses"]
 
 fn with_center(first_band: Int = 0, scene: fn()) {
   center.with_server(() => {
@@ -77,6 +77,21 @@ fn log(room_id: Int, from: Int = 2, to: Int? = none) -> List<Stretch> {
   json.decode<RoomLog>(report("/rooms/{room_id}/log", from, to).body).stretches
 }
 
+fn lapses_on(from: Int = 2, to: Int? = none) -> List<RoomLapse> {
+  json.decode<Lapses>(report("/lapses", from, to).body).lapses
+}
+
+fn lapse(
+  room_id: Int,
+  start: Moment,
+  end: Moment,
+  seconds: Int,
+  adults_missing: Int? = 1,
+) -> RoomLapse {
+  name = if room_id == ducks { "Ducks" } else { "Bears" }
+  RoomLapse { room_id, name, start, end, seconds, adults_missing }
+}
+
 fn an_ordinary_day() {
   take_steps([
     (at("07:00"), ann, :arrival(ducks)),
@@ -102,6 +117,7 @@ test "the reports of an ordinary day" {
     clocks = ["00:00", "07:00", "08:00", "11:00", "12:00", "12:30", "16:00", "16:30", "17:00"]
     expect log(ducks).map(stretch => stretch.start) == clocks.map(clock => at(clock))
     expect log(ducks).all(stretch => stretch.state.value.ratio.status == :covered)
+    expect report("/lapses").json_at("lapses") == "[]"
 
     all_day = `"start":"2027-03-02T06:00:00.000Z","end":"2027-03-03T06:00:00.000Z"`
     nobody = `"children":[],"adults":[],"overdue":[]`
@@ -116,15 +132,17 @@ test "the reports go by the record as it's now corrected" {
     an_ordinary_day()
     correct(bo, void: [3], add: [(at("12:10"), :arrival(ducks))])
     expect log(ducks).size == 9
+    expect lapses_on() == [lapse(ducks, at("12:00"), at("12:10"), 600)]
 
     correct(bo, void: [9], add: [(at("12:00"), :arrival(ducks))])
-    expect log(ducks).size == 8
+    expect log(ducks).size == 8 and lapses_on().is_empty()
 
     correct(bo, void: [10], add: [(at("12:00") + 1us, :arrival(ducks))])
     expect log(ducks)[3].end == at("12:00") + 1us
+    expect lapses_on() == [lapse(ducks, at("12:00"), at("12:00") + 1us, 0)]
 
     correct(ann, void: [4, 5])
-    expect log(ducks).size == 7
+    expect log(ducks).size == 7 and lapses_on().is_empty()
   })
 }
 
@@ -138,6 +156,10 @@ test "the reports of a night when nobody was signed out" {
     expect log(ducks).map(stretch => stretch.start)
       == ["00:00", "07:00", "08:00", "21:00"].map(clock => at(clock))
     expect log(ducks, from: 3).map(stretch => stretch.state.value.overdue) == [[2]]
+
+    expect lapses_on() == [lapse(ducks, at("21:00"), at("00:00", day: 3), 10800)]
+    expect lapses_on(to: 31) == [lapse(ducks, at("21:00"), now, 32400)]
+    expect lapses_on(from: 3) == [lapse(ducks, at("00:00", day: 3), now, 21600)]
   })
 }
 
@@ -153,9 +175,46 @@ test "the reports follow a new table, a birthday and a corrected birth date" {
     now = at("06:00", day: 3)
     next_turn_is_at(now)
     expect log(ducks, to: 3).size == 6
+    expect lapses_on(to: 3) == [lapse(ducks, at("22:00"), at("00:00", day: 3), 7200)]
 
     _ = director().post("{eve}/birth_date", `{"reason":"A slip","born_on":"2026-03-04"}`)
     expect log(ducks, to: 3).size == 5
+    expect lapses_on(to: 3) == [lapse(ducks, at("22:00"), now, 28800)]
+  })
+}
+
+test "a lapse is reported whole, however its people change" {
+  first_band = each(0, 6)
+  with_center(first_band, () => {
+    it_is(at("06:00", day: 3))
+    correct(ada, add: [(at("09:00"), :arrival(bears)), (at("10:00"), :pickup(mae))])
+    correct(ben, add: [(at("09:10"), :arrival(bears)), (at("10:00"), :pickup(mae))])
+    correct(cal, add: [(at("09:20"), :arrival(bears)), (at("09:40"), :unauthorized_exit)])
+    correct(bo, add: [(at("09:30"), :arrival(bears))])
+    if first_band == 0 {
+      expect lapses_on() == [lapse(bears, at("09:00"), at("09:40"), 2400, adults_missing: 2)]
+    } else {
+      expect lapses_on() == [lapse(bears, at("09:00"), at("10:00"), 3600, adults_missing: none)]
+      expect report("/lapses").json_at("lapses.0.adults_missing") == "null"
+    }
+  })
+}
+
+test "lapses are reported by start and then room, with what they lacked within the period" {
+  with_center(() => {
+    (start, end) = (at("00:00"), at("00:00", day: 3))
+    it_is(at("06:00", day: 3))
+    before_any_table = at("01:00", day: 1)
+    correct(ada, add: [(before_any_table, :arrival(bears)), (at("09:00"), :move(ducks))])
+    correct(ben, add: [(at("22:00", day: 1), :arrival(ducks)), (at("08:00"), :pickup(mae))])
+    for child in [eve, cal] { correct(child, add: [(end, :arrival(ducks))]) }
+    expect lapses_on() == [
+      lapse(ducks, start, at("08:00"), 28800),
+      lapse(bears, start, at("09:00"), 32400),
+      lapse(ducks, at("09:00"), end, 54000),
+    ]
+    expect lapses_on(from: 1, to: 3).map(one => (one.room_id, one.adults_missing))
+      == [(bears, none), (ducks, some(1)), (ducks, some(2))]
   })
 }
 

@@ -22,6 +22,8 @@ pub fn find(edit tx: Tx, id: Int) -> Room {
   tx.find<Room>(access.rooms(), id) else fail error.not_found("There's no room {id}.")
 }
 
+pub fn all(edit tx: Tx) -> List<Room> { tx.all<Room>("select * from {access.rooms()}") }
+
 // Fails with 404 if a step leads to a room that doesn't exist.
 pub fn must_exist(edit tx: Tx, taken: [Step]) {
   ids = Set.of(taken.filter_map(step => step.place().room_id()))
