@@ -33,7 +33,7 @@ fn set_up(name: Str) -> Customer {
   _ = teacher.step("departure")
   _ = director().post("/children/{child}/birth_date", `{"reason":"Typo","born_on":"2026-08-01"}`)
   _ = director().get("/rooms/{first}/history?at={center.moment_of(pickup)}")
-  for report in ["/rooms/{first}/log", "/lapses"] {
+  for report in ["/rooms/{first}/log", "/lapses", "/attendance"] {
     _ = director().get("{report}?from=2027-03-01&to=2027-03-01")
   }
 
@@ -48,7 +48,7 @@ fn set_up(name: Str) -> Customer {
         teacher.client,
         "GET /corrections /rooms/:id/history /children/:id/entries /staff/:id/entries",
       ),
-      (teacher.client, "GET /rooms/:id/log /lapses"),
+      (teacher.client, "GET /rooms/:id/log /lapses /attendance"),
       (leaver.client, "/* except /healthz"),
     ],
     never_changes: [

@@ -20,7 +20,7 @@ pub fn add_routes(edit router: access.Router) {
   router.change("DELETE /children/:child_id/guardians/:guardian_id", revoke)
 }
 
-data Guardian is Json, Row { id: Int, name: Text }
+pub data Guardian is Json, Row { id: Int, name: Text }
 
 pub fn was_authorized(edit tx: Tx, guardian_id: Int, child_id: Int, at: Moment) -> Bool {
   tx.one<Int>("""

@@ -13,10 +13,12 @@ import ./ratio_tables
 import ./rooms { Room }
 import ./stays
 import ./stretches { Past, Stretch }
+import ./visits { Attendee }
 
 pub fn add_routes(edit router: access.Router) {
   router.read("GET /rooms/:id/log", show_log)
   router.read("GET /lapses", show_lapses)
+  router.read("GET /attendance", show_attendance)
 }
 
 // Reads one state of the record. Long snapshots get only a quarter of the connections, so however
@@ -76,5 +78,30 @@ fn lapses_of(past: Past, room: Room) -> List<RoomLapse> {
     end: lapse.end,
     seconds: (lapse.end - lapse.start).seconds(),
     adults_missing: lapse.adults_missing,
+  })
+}
+
+data Attendance is Json {
+  start: Moment,
+  end: Moment,
+  children: List<Attendee>,
+  staff: List<Attendee>,
+}
+
+fn show_attendance(director: Director, request: http.Request, days: Days) -> Attendance {
+  (span, children, staff) = read_once(
+    days,
+    (tx, period) => (
+      period,
+      visits.during(edit tx, director, :child, period),
+      visits.during(edit tx, director, :adult, period),
+    ),
+  )
+
+  request.compute(() => Attendance {
+    start: span.start,
+    end: span.end,
+    children: children.attendees(),
+    staff: staff.attendees(),
   })
 }

@@ -1,5 +1,6 @@
 // The reports, on days whose every time is known. A time is the center's, in March 2027.
 import keys
+import sql
 import time
 import server/scenarios { Reply, move_clock }
 import server/test_db
@@ -20,7 +21,7 @@ const eve: Str = "/children/2"
 const ben: Str = "/children/3"
 const cal: Str = "/children/4"
 
-const all_reports: List<Text> = ["/rooms/1/log", "/lapses"]
+const all_reports: List<Text> = ["/rooms/1/log", "/lapses", "/attendance"]
 
 fn with_center(first_band: Int = 0, scene: fn()) {
   center.with_server(() => {
@@ -43,12 +44,14 @@ fn at(clock: Str, day: Int = 2) -> Moment { moment("2027-03-{day.zero_pad(2)}T{c
 
 fn it_is(now: Moment) { move_clock(now - Clock.now()) }
 
+fn behind_the_routes(statement: sql.Statement) {
+  with db.Pool = db.new_pool(), db.Db = test_db.of_scene() { _ = db.execute(statement) }
+}
+
 // A request takes a little time, so this leaves the clock just behind a turn that it makes up.
 fn next_turn_is_at(when: Moment) {
   it_is(when - 10s)
-  with db.Pool = db.new_pool(), db.Db = test_db.of_scene() {
-    _ = db.execute("update desk set last_turn_at = {when - 1us}")
-  }
+  behind_the_routes("update desk set last_turn_at = {when - 1us}")
 }
 
 // Takes each step at the desk, at exactly its time.
@@ -57,6 +60,11 @@ fn take_steps(taken: [(Moment, Str, Deed)]) {
     next_turn_is_at(when)
     expect center.moment_of(director().post("{whose}/{deed.action()}", deed.body())) == when
   }
+}
+
+fn move_ann_and_ada() {
+  to_bears = `{"children":[{"id":1,"room_id":2}],"staff":[{"id":2,"room_id":2}]}`
+  expect director().post("/moves", to_bears).status() == 201
 }
 
 // Entries are numbered from 1, in the order in which they're made.
@@ -92,6 +100,19 @@ fn lapse(
   RoomLapse { room_id, name, start, end, seconds, adults_missing }
 }
 
+fn attendance(from: Int = 2) -> Attendance {
+  json.decode<Attendance>(report("/attendance", from).body)
+}
+
+// Each person's id, and the seconds of each of their visits.
+fn seconds_of(people: [Attendee]) -> List<(Int, List<Int>)> {
+  people.map(one => (one.id, one.visits.map(visit => visit.seconds)))
+}
+
+fn corrected_of(people: [Attendee]) -> List<Bool> {
+  people.flat_map(one => one.visits.map(visit => visit.corrected))
+}
+
 fn an_ordinary_day() {
   take_steps([
     (at("07:00"), ann, :arrival(ducks)),
@@ -124,6 +145,11 @@ test "the reports of an ordinary day" {
     ratio = center.history(bears, at("12:00")).json_at("ratio")
     expect report("/rooms/{bears}/log").body
       == "\{\"name\":\"Bears\",{all_day},\"stretches\":[\{{all_day},{nobody},\"ratio\":{ratio}}]}"
+
+    expect report("/attendance").json_at("children")
+      == `[{"id":1,"name":"Ada","seconds":28800,"visits":[{"arrived_at":"2027-03-02T14:00:00.000Z","left_at":"2027-03-02T22:00:00.000Z","left_by":"pickup","guardian":{"id":1,"name":"Mae"},"seconds":28800,"corrected":false}]}]`
+    expect seconds_of(attendance().staff) == [(2, [32400]), (3, [21600])]
+    expect corrected_of(attendance().staff) == [false, false]
   })
 }
 
@@ -133,6 +159,8 @@ test "the reports go by the record as it's now corrected" {
     correct(bo, void: [3], add: [(at("12:10"), :arrival(ducks))])
     expect log(ducks).size == 9
     expect lapses_on() == [lapse(ducks, at("12:00"), at("12:10"), 600)]
+    expect seconds_of(attendance().staff) == [(2, [32400]), (3, [17400])]
+    expect corrected_of(attendance().staff) == [false, true]
 
     correct(bo, void: [9], add: [(at("12:00"), :arrival(ducks))])
     expect log(ducks).size == 8 and lapses_on().is_empty()
@@ -140,9 +168,12 @@ test "the reports go by the record as it's now corrected" {
     correct(bo, void: [10], add: [(at("12:00") + 1us, :arrival(ducks))])
     expect log(ducks)[3].end == at("12:00") + 1us
     expect lapses_on() == [lapse(ducks, at("12:00"), at("12:00") + 1us, 0)]
+    expect seconds_of(attendance().staff) == [(2, [32400]), (3, [17999])]
 
     correct(ann, void: [4, 5])
     expect log(ducks).size == 7 and lapses_on().is_empty()
+    expect seconds_of(attendance().staff) == [(2, [34200]), (3, [17999])]
+    expect corrected_of(attendance().staff) == [true, true]
   })
 }
 
@@ -160,6 +191,13 @@ test "the reports of a night when nobody was signed out" {
     expect lapses_on() == [lapse(ducks, at("21:00"), at("00:00", day: 3), 10800)]
     expect lapses_on(to: 31) == [lapse(ducks, at("21:00"), now, 32400)]
     expect lapses_on(from: 3) == [lapse(ducks, at("00:00", day: 3), now, 21600)]
+
+    expect seconds_of(attendance().staff) == [(2, [50400])]
+    Attendance { children, staff, .. } = attendance(from: 3)
+    expect seconds_of(children) == [(1, [21600])] and seconds_of(staff) == [(2, [0])]
+    expect children[0].visits[0].arrived_at == at("08:00") and children[0].visits[0].left_at is none
+    expect report("/attendance", from: 3).json_at("staff.0.visits.0")
+      == `{"arrived_at":"2027-03-02T13:00:00.000Z","left_at":null,"left_by":null,"guardian":null,"seconds":0,"corrected":false}`
   })
 }
 
@@ -197,6 +235,9 @@ test "a lapse is reported whole, however its people change" {
       expect lapses_on() == [lapse(bears, at("09:00"), at("10:00"), 3600, adults_missing: none)]
       expect report("/lapses").json_at("lapses.0.adults_missing") == "null"
     }
+
+    expect attendance().children[2].visits
+      is [visits.Visit { seconds: 1200, left_by: some(:unauthorized_exit), guardian: none, .. }]
   })
 }
 
@@ -215,6 +256,105 @@ test "lapses are reported by start and then room, with what they lacked within t
     ]
     expect lapses_on(from: 1, to: 3).map(one => (one.room_id, one.adults_missing))
       == [(bears, none), (ducks, some(1)), (ducks, some(2))]
+  })
+}
+
+test "a reported visit outlasts a move, and names a guardian who has since been revoked" {
+  with_center(() => {
+    take_steps([(at("07:00"), ann, :arrival(ducks)), (at("08:00"), ada, :arrival(ducks))])
+    next_turn_is_at(at("10:00"))
+    move_ann_and_ada()
+    take_steps([
+      (at("11:00"), ada, :pickup(mae)),
+      (at("13:00"), ada, :arrival(bears)),
+      (at("15:00"), ada, :pickup(mae)),
+      (at("16:00"), ann, :departure),
+    ])
+    expect director().delete("{ada}/guardians/{mae}").status() == 204
+    it_is(at("06:00", day: 3))
+
+    Attendance { children, staff, .. } = attendance()
+    expect lapses_on().is_empty() and seconds_of(staff) == [(2, [32400])]
+    expect seconds_of(children) == [(1, [10800, 7200])] and children[0].seconds == 18000
+    expect children[0].visits.all(visit => visit.guardian?.name == "Mae")
+  })
+}
+
+test "the reports of the day when the clocks go forward leave out who left as it began" {
+  with_center(() => {
+    take_steps([
+      (at("20:00", day: 13), bo, :arrival(ducks)),
+      (at("00:00", day: 14), bo, :departure),
+      (at("01:00", day: 14), ann, :arrival(ducks)),
+      (moment("2027-03-14T04:00:00-05:00"), ann, :departure),
+    ])
+    it_is(at("06:00", day: 15))
+    for path in all_reports {
+      expect time_in(report(path, from: 14), "start") == moment("2027-03-14T06:00:00Z")
+      expect time_in(report(path, from: 14), "end") == moment("2027-03-15T05:00:00Z")
+    }
+
+    expect seconds_of(attendance(from: 14).staff) == [(2, [7200])]
+  })
+}
+
+test "a report rounds each visit down once, after its parts are added" {
+  with_center(() => {
+    take_steps([
+      (at("07:00"), ann, :arrival(ducks)),
+      (at("07:00") + 900ms, ann, :break_start),
+      (at("08:00"), ann, :break_end(bears)),
+      (at("08:00") + 900ms, ann, :departure),
+      (at("09:00"), ann, :arrival(ducks)),
+      (at("09:00") + 900ms, ann, :departure),
+    ])
+    expect seconds_of(attendance().staff) == [(2, [1, 0])] and attendance().staff[0].seconds == 1
+  })
+}
+
+test "a report has the true ends of a visit that outlasts it, and any correction outside it" {
+  added_on = each(1, 3)
+  with_center(() => {
+    take_steps([
+      (at("20:00", day: 1), ann, :arrival(ducks)),
+      (at("23:00", day: 1), ann, :break_start),
+      (at("01:00"), ann, :break_end(ducks)),
+      (at("22:00", day: 3), ann, :departure),
+    ])
+    expect seconds_of(attendance().staff) == [(2, [32400])]
+    expect corrected_of(attendance().staff) == [false]
+
+    correct(ann, add: [(at("21:00", day: added_on), :move(bears))])
+    visit = attendance().staff[0].visits[0]
+    expect visit.arrived_at == at("20:00", day: 1) and visit.left_at == at("22:00", day: 3)
+    expect visit.corrected
+  })
+}
+
+test "a voided entry marks a reported visit from its arrival to its end, both included" {
+  (arrived_at, left_at) = (at("08:00"), at("16:00"))
+  (voided_at, is_marked) =
+    each((arrived_at - 1us, false), (arrived_at, true), (left_at, true), (left_at + 1us, false))
+  with_center(() => {
+    take_steps([(arrived_at, ann, :arrival(ducks)), (left_at, ann, :departure)])
+
+    // Eve has the same id as Ann.
+    correct(eve, add: [(at("09:00"), :arrival(ducks))])
+    behind_the_routes("""
+      insert into entry (staff_id, action, at, recorded_by, added_in, voided_in)
+      values (2, 'departure', {voided_at}, 1, 1, 1)
+      """)
+    expect corrected_of(attendance().staff) == [is_marked]
+  })
+}
+
+test "at the very first moment of a day, its reports list nothing" {
+  with_center(() => {
+    it_is(at("12:00"))
+    correct(ada, add: [(at("08:00"), :arrival(ducks))])
+    next_turn_is_at(at("00:00", day: 3) + 1us)
+    expect log(ducks, from: 3).is_empty() and lapses_on(from: 3).is_empty()
+    expect attendance(from: 3).children.is_empty()
   })
 }
 

@@ -1,0 +1,112 @@
+// Who came in a period. A visit runs from an arrival to the entry that next leaves the person away.
+import json { Json }
+import sql { Row }
+import server/db { Tx }
+import ./access { Director }
+import ./entries { Action }
+import ./guardians { Guardian }
+import ./periods { Span }
+import ./stays { Stay }
+import ./steps { Kind }
+
+data Found is Row {
+  id: Int,
+  name: Text,
+  arrived_at: Moment,
+  left_at: Moment?,
+  left_by: Action?,
+  guardian_id: Int?,
+  guardian_name: Text?,
+  corrected: Bool,
+}
+
+// The children's visits that overlap a period, or the adults', and their stays within it.
+pub type Visits { found: List<Found>, stays: List<Stay> }
+
+pub fn during(edit tx: Tx, director: Director, kind: Kind, period: Span) -> Visits {
+  Visits {
+    stays: stays.during(edit tx, kind, period),
+    found: find(edit tx, director, kind, period),
+  }
+}
+
+// By person, and then oldest first.
+fn find(edit tx: Tx, director: Director, kind: Kind, period: Span) -> List<Found> {
+  if period.is_empty() { return [] }
+  is_theirs = stays.is_theirs(kind)
+  tx.all<Found>("""
+    select person.id, person.name, began.at as arrived_at, ended.at as left_at,
+      ended.action as left_by, guardian.id as guardian_id, guardian.name as guardian_name,
+      exists (
+        select 1 from {access.entries_with_voided(director)}
+        where {is_theirs} and entry.at between began.at and coalesce(ended.at, 'infinity')
+          and (entry.added_in is not null or entry.voided_in is not null)) as corrected
+    from {stays.everyone(kind)} person
+    cross join lateral (
+      (select at from {access.entries()}
+        where {is_theirs} and action = 'arrival' and at < {period.start} order by at desc limit 1)
+      union all
+      select at from {access.entries()}
+      where {is_theirs} and action = 'arrival' and at >= {period.start} and at < {period.end}
+    ) began
+    left join lateral (
+      select entry.at, entry.action, entry.guardian_id from {access.entries()}
+      where {is_theirs} and entry.at > began.at
+        and entry.action in ('pickup', 'unauthorized_exit', 'departure')
+      order by entry.at limit 1
+    ) ended on true
+    left join {access.guardians()} on guardian.id = ended.guardian_id
+    where ended.at is null or ended.at > {period.start}
+    order by person.id, began.at
+    """)
+}
+
+pub data Visit {
+  arrived_at: Moment,
+  left_at: Moment?,
+  left_by: Action?,
+  guardian: Guardian?,
+  seconds: Int,
+  corrected: Bool,
+}
+
+pub Visit is Json { writes_null = true }
+
+pub data Attendee is Json { id: Int, name: Text, seconds: Int, visits: List<Visit> }
+
+pub fn Visits.attendees(self) -> List<Attendee> {
+  by_person = @stays.group_by(stay => stay.id)
+  @found.chunks_by(one => one.id).map(own => {
+    visits = own.map(one => one.visit(by_person.get(one.id) else []))
+    Attendee {
+      id: own[0].id,
+      name: own[0].name,
+      seconds: visits.sum(visit => visit.seconds),
+      visits,
+    }
+  })
+}
+
+fn Found.visit(self, own_stays: [Stay]) -> Visit {
+  var counted = 0s
+  for stay in own_stays {
+    if @includes(stay.span.start) and stay.counts_as is not :overdue(_) {
+      counted += stay.span.end - stay.span.start
+    }
+  }
+
+  Visit {
+    arrived_at: @arrived_at,
+    left_at: @left_at,
+    left_by: @left_by,
+    guardian: @guardian(),
+    seconds: counted.seconds(),
+    corrected: @corrected,
+  }
+}
+
+fn Found.includes(self, at: Moment) -> Bool {
+  @arrived_at <= at and not (@left_at is some(end) and end <= at)
+}
+
+fn Found.guardian(self) -> Guardian? { Guardian { id: try @guardian_id, name: try @guardian_name } }
