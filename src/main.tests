@@ -3,6 +3,7 @@ import json
 import keys
 import time
 import server/scenarios { Reply, kill, move_clock, start, wait }
+import server/test_db
 import ./center { add_child, director, ids_in, outcome, with_open_center }
 import ./story { Deed, Line }
 
@@ -64,6 +65,10 @@ data Model {
   permits: Map<(Int, Int), List<Moment>> = Map(),
   strict_table: List<Moment> = [],
   is_twin_younger: Bool = false,
+
+  // The ids of the entries that corrections added, and the times of those that they voided.
+  added: List<Int> = [],
+  voided: List<(Someone, Moment)> = [],
 }
 
 fn is_on(switches: [Moment], at: Moment) -> Bool { switches.count(each => each <= at) % 2 == 1 }
@@ -216,7 +221,11 @@ fn Model.correct(edit self, one: Someone, to_void: Back?, to_add: (Back, Aim)?) 
 
   reply = story.correct(one.path(), edit @records[one], void, add)
   expect outcome(reply) == expected
-  if reply.status() == 201 { @expect_shortages(reply) }
+  if reply.status() != 201 { return }
+
+  @expect_shortages(reply)
+  @added += ids_in(reply, "added")
+  @voided += void.map(line => (one, line.at))
 }
 
 fn Model.toggle_guardian(edit self, child_id: Int, guardian_id: Int) {
@@ -251,6 +260,7 @@ fn Model.play(edit self, event: Event) {
       @expect_shortages(
         center.set_ratios(if is_strict { [(0, 1), (12, 2)] } else { [(0, 2), (12, 3)] })
       )
+      @strict_table[@strict_table.size - 1] = latest_table_since()
     }
     :toggle_birth_date => {
       @is_twin_younger = not @is_twin_younger
@@ -271,6 +281,14 @@ fn Model.play(edit self, event: Event) {
   }
 
   @moments.push(next_moment())
+}
+
+// No reply says exactly when a table was set.
+fn latest_table_since() -> Moment {
+  with db.Pool = db.new_pool(), db.Db = test_db.of_scene() {
+    db.one<Moment>("select since from ratio_band order by since desc limit 1")
+      else panic("one was set")
+  }
 }
 
 fn next_moment() -> Moment {
@@ -310,6 +328,139 @@ fn Model.shift_ends(self) -> List<Moment> {
     .flat_map(line => [line.at + 14h - 1us, line.at + 14h])
 }
 
+// ## An inspector's reports
+
+data Stretch is json.Json {
+  start: Moment,
+  end: Moment,
+  children: List<Int>,
+  adults: List<Int>,
+  overdue: List<Int>,
+  ratio: json.Tree,
+}
+
+data Lapse is json.Json { room_id: Int, start: Moment, end: Moment, adults_missing: Int }
+data Named is json.Json { id: Int }
+
+data Visit is json.Json {
+  arrived_at: Moment,
+  left_at: Moment?,
+  left_by: Text?,
+  guardian: Named?,
+  seconds: Int,
+  corrected: Bool,
+}
+
+data Attendee is json.Json { id: Int, seconds: Int, visits: List<Visit> }
+data Period is json.Json { start: Moment, end: Moment }
+
+// Cuts a report's period wherever anything happened to anyone. Birthdays are on the first three
+// days.
+fn Model.pieces(self, report: Reply) -> List<Period> {
+  Period { start, end } = json.decode<Period>(report.body)
+  cuts = @records.values().flat_map(lines => lines.flat_map(line => [line.at, line.at + 14h]))
+    + [0h, 24h, 48h].map(later => center.first_day("00:00:00") + later)
+    + @strict_table
+    + [start, end]
+  within = Set.of(cuts).keys().filter(at => start <= at <= end).sorted()
+  List.filled_by(within.size - 1, i => Period { start: within[i], end: within[i + 1] })
+}
+
+fn Model.expect_log(self, room_id: Int, days: Str) {
+  report = director().get("/rooms/{room_id}/log?{days}")
+  var expected = List<Stretch>()
+  for piece in @pieces(report) {
+    then = center.history(room_id, piece.start)
+    stretch = Stretch {
+      start: piece.start,
+      end: piece.end,
+      children: ids_in(then, "children"),
+      adults: ids_in(then, "adults"),
+      overdue: ids_in(then, "overdue"),
+      ratio: json.decode<json.Tree>(then.json_at("ratio")),
+    }
+
+    if edit expected.last() is some(last)
+        and last == Stretch { ..copy stretch, start: last.start, end: last.end } {
+      last.end = piece.end
+    } else {
+      expected.push(stretch)
+    }
+  }
+
+  expect json.decode<List<Stretch>>(report.json_at("stretches")) == expected
+}
+
+fn Model.adults_missing(self, room_id: Int, at: Moment) -> Int {
+  limit = @limit(room_id, at) else return 0
+  here = @in_room(room_id, at)
+  here.count(one => one.is_child()).ceil_div(limit) - here.count(one => not one.is_child())
+}
+
+fn Model.expect_lapses(self, days: Str) {
+  report = director().get("/lapses?{days}")
+  pieces = @pieces(report)
+  var expected = List<Lapse>()
+  for room_id in 1..=2 {
+    for run in pieces.chunks_by(piece => @is_short(room_id, piece.start)) {
+      if run.map(piece => @adults_missing(room_id, piece.start)).max() is some(most) and most > 0 {
+        (start, end) = (run[0].start, run[run.size - 1].end)
+        expected.push(Lapse { room_id, start, end, adults_missing: most })
+      }
+    }
+  }
+
+  expect json.decode<List<Lapse>>(report.json_at("lapses")) == expected.sorted_by(one => one.start)
+}
+
+fn Model.visits_of(self, one: Someone, pieces: [Period]) -> List<Visit> {
+  @records[one].filter(line => line.deed is :arrival(_)).filter_map(first => {
+    last = @records[one].first_where(
+      line => line.at > first.at and line.deed is :pickup(_) | :unauthorized_exit | :departure
+    )
+    end = last?.at else @now() + 1h
+    during = pieces.filter(piece => first.at <= piece.start < end)
+    if during.is_empty() { return none }
+
+    counted = during.filter(piece => [1, 2].any(room_id => @in_room(room_id, piece.start).has(one)))
+    some(Visit {
+      arrived_at: first.at,
+      left_at: last?.at,
+      left_by: last.map(line => "{line.deed.action()}"),
+      guardian: if last?.deed is some(:pickup(id)) { some(Named { id }) } else { none },
+      seconds: counted.sum(piece => (piece.end - piece.start).micros()) / 1_000_000,
+      corrected: @records[one].any(line => first.at <= line.at <= end and @added.has(line.id))
+        or @voided.any(((whose, at)) => whose == one and first.at <= at <= end),
+    })
+  })
+}
+
+fn Model.expect_attendance(self, days: Str) {
+  report = director().get("/attendance?{days}")
+  for (list, is_child) in [("children", true), ("staff", false)] {
+    expected = Someone.all.filter(one => one.is_child() == is_child).map(one => {
+      visits = @visits_of(one, @pieces(report))
+      Attendee { id: one.id, seconds: visits.sum(visit => visit.seconds), visits }
+    })
+
+    expect json.decode<List<Attendee>>(report.json_at(list))
+      == expected.filter(one => not one.visits.is_empty())
+  }
+}
+
+// The second day by itself begins and ends with people in the rooms.
+fn Model.expect_reports(self) {
+  var periods: List<Text> = ["from=2027-03-01&to=2027-03-31"]
+  if @now() > center.first_day("00:00:00") + 24h { periods.push("from=2027-03-02&to=2027-03-02") }
+  for days in periods {
+    for room_id in 1..=2 { @expect_log(room_id, days) }
+    @expect_lapses(days)
+    @expect_attendance(days)
+  }
+}
+
+// ## The tests
+
 // Every child begins with the first two guardians. Nobody has the other two yet.
 fn open_model() -> Model {
   var records = Map.of(Someone.all, one => (one, List<Line>()))
@@ -339,6 +490,8 @@ fn play_all(events: [Event]) {
     for at in model.moments + model.shift_ends() {
       for room_id in 1..=2 { model.expect_history(room_id, at) }
     }
+
+    model.expect_reports()
   })
 }
 
