@@ -1,6 +1,7 @@
 // The reports, on days whose every time is known. A time is the center's, in March 2027.
 import keys
 import sql
+import tasks
 import time
 import server/scenarios { Reply, move_clock }
 import server/test_db
@@ -383,4 +384,42 @@ test "a report is refused for a bad period, a future one, a teacher or an unknow
 
     expect report("/rooms/99/log").status() == 404
   })
+}
+
+// The correction's void alone, or its addition alone, would give a third answer.
+test "reports that race a correction have all of it or none" {
+  set_time_limit(5m)
+  head_start = 8ms * each(0..10)
+  with_center(() => {
+    take_steps([(at("07:00"), ann, :arrival(ducks)), (at("08:00"), ada, :arrival(ducks))])
+    it_is(at("06:00", day: 3))
+    before = all_reports.map(path => report(path).body)
+    (raced, _) = tasks.all(
+      () => reports_after(head_start),
+      () => correct(ada, void: [2], add: [(at("06:00"), :arrival(bears))]),
+    )
+
+    for i, path in all_reports {
+      expect raced[i].body == before[i] or raced[i].body == report(path).body
+    }
+  })
+}
+
+test "reports that race a group move have all of it or none" {
+  set_time_limit(5m)
+  head_start = 8ms * each(0..10)
+  with_center(() => {
+    take_steps([(at("07:00"), ann, :arrival(ducks)), (at("08:00"), ada, :arrival(ducks))])
+    it_is(at("10:00"))
+    (raced, _) = tasks.all(() => reports_after(head_start), () => move_ann_and_ada())
+
+    in_ducks = json.decode<RoomLog>(raced[0].body).stretches.map(one => one.state.value)
+    expect in_ducks[2..].all(state => state.children.size == state.adults.size)
+    expect raced[1].json_at("lapses") == "[]"
+  })
+}
+
+fn reports_after(delay: Duration) -> List<Reply> {
+  _ = tasks.sleep(delay)
+  tasks.map_index(all_reports.size, i => report(all_reports[i]))
 }
