@@ -52,7 +52,8 @@ fn behind_the_routes(statement: sql.Statement) {
 // A request takes a little time, so this leaves the clock just behind a turn that it makes up.
 fn next_turn_is_at(when: Moment) {
   it_is(when - 10s)
-  behind_the_routes("update desk set last_turn_at = {when - 1us}")
+  last = when - 1us
+  behind_the_routes("update desk set last_turn_at = {last} where last_turn_at <> {last}")
 }
 
 // Takes each step at the desk, at exactly its time.
@@ -329,6 +330,24 @@ test "a report has the true ends of a visit that outlasts it, and any correction
     visit = attendance().staff[0].visits[0]
     expect visit.arrived_at == at("20:00", day: 1) and visit.left_at == at("22:00", day: 3)
     expect visit.corrected
+  })
+}
+
+test "a report lists a visit exactly when it shares a moment with the period" {
+  (start, end) = (at("00:00"), at("00:00", day: 3))
+  edges = [start - 1h, start - 1us, start, start + 1us, end - 1us, end, end + 1us]
+  first = each(0..6)
+  last = each(first + 1..7)
+  with_center(() => {
+    take_steps([(edges[first], ann, :arrival(ducks)), (edges[last], ann, :departure)])
+    it_is(at("06:00", day: 3))
+    listed =
+      attendance().staff.flat_map(one => one.visits.map(visit => (visit.arrived_at, visit.left_at)))
+    if edges[first] < end and edges[last] > start {
+      expect listed == [(edges[first], some(edges[last]))]
+    } else {
+      expect listed.is_empty()
+    }
   })
 }
 

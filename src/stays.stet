@@ -15,8 +15,8 @@ pub type CountsAs = child(born_on: Date) | adult | overdue(arrived_at: Moment)
 // A time for which one person was in one room, and counted in one way.
 pub data Stay { id: Int, counts_as: CountsAs, room_id: Int, span: Span }
 
-// `run` has a person's entries in the period, oldest first, after their latest arrival and their
-// latest entry from before it. Only a child has a birth date.
+// `run` has a person's entries in the period, oldest first, after their latest one from before it.
+// An adult's also has their latest arrival. Only a child has a birth date.
 fn of_person(id: Int, born_on: Date?, run: [Timed], period: Span) -> List<Stay> {
   var stays = List<Stay>(), arrived_at: Moment? = none
   for i, timed in run {
@@ -64,7 +64,7 @@ pub fn during(edit tx: Tx, kind: Kind, period: Span) -> List<Stay> {
     select person.id, person.born_on, run.at, run.action, run.room_id, run.guardian_id
     from {everyone(kind)} person cross join lateral (
       (select at, action, room_id, guardian_id from {access.entries()}
-        where {is_theirs(kind)} and action = 'arrival' and at < {period.start}
+        where {is_theirs(kind)} and person.born_on is null and action = 'arrival' and at < {period.start}
         order by at desc limit 1)
       union
       (select at, action, room_id, guardian_id from {access.entries()}

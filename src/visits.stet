@@ -34,30 +34,32 @@ pub fn during(edit tx: Tx, director: Director, kind: Kind, period: Span) -> Visi
 fn find(edit tx: Tx, director: Director, kind: Kind, period: Span) -> List<Found> {
   if period.is_empty() { return [] }
   is_theirs = stays.is_theirs(kind)
+
+  // A person's arrivals and exits alternate, so each arrival's visit ends at the next of these.
+  at_the_door =
+    access.entries().where("action in ('arrival', 'pickup', 'unauthorized_exit', 'departure')")
   tx.all<Found>("""
-    select person.id, person.name, began.at as arrived_at, ended.at as left_at,
-      ended.action as left_by, guardian.id as guardian_id, guardian.name as guardian_name,
+    select person.id, person.name, visit.arrived_at, visit.left_at, visit.left_by,
+      guardian.id as guardian_id, guardian.name as guardian_name,
       exists (
         select 1 from {access.entries_with_voided(director)}
-        where {is_theirs} and entry.at between began.at and coalesce(ended.at, 'infinity')
+        where {is_theirs} and entry.at between visit.arrived_at and coalesce(visit.left_at, 'infinity')
           and (entry.added_in is not null or entry.voided_in is not null)) as corrected
-    from {stays.everyone(kind)} person
-    cross join lateral (
-      (select at from {access.entries()}
-        where {is_theirs} and action = 'arrival' and at < {period.start} order by at desc limit 1)
-      union all
-      select at from {access.entries()}
-      where {is_theirs} and action = 'arrival' and at >= {period.start} and at < {period.end}
-    ) began
-    left join lateral (
-      select entry.at, entry.action, entry.guardian_id from {access.entries()}
-      where {is_theirs} and entry.at > began.at
-        and entry.action in ('pickup', 'unauthorized_exit', 'departure')
-      order by entry.at limit 1
-    ) ended on true
-    left join {access.guardians()} on guardian.id = ended.guardian_id
-    where ended.at is null or ended.at > {period.start}
-    order by person.id, began.at
+    from {stays.everyone(kind)} person cross join lateral (
+      select action, at as arrived_at, lead(at) over later as left_at,
+        lead(action) over later as left_by, lead(guardian_id) over later as guardian_id
+      from (
+        (select * from {at_the_door} where {is_theirs} and at < {period.start} order by at desc limit 1)
+        union all
+        select * from {at_the_door} where {is_theirs} and at >= {period.start} and at < {period.end}
+        union all
+        (select * from {at_the_door} where {is_theirs} and at >= {period.end} order by at limit 1)
+      ) run window later as (order by at)
+    ) visit
+    left join {access.guardians()} on guardian.id = visit.guardian_id
+    where visit.action = 'arrival' and visit.arrived_at < {period.end}
+      and (visit.left_at is null or visit.left_at > {period.start})
+    order by person.id, visit.arrived_at
     """)
 }
 
