@@ -71,3 +71,11 @@ with running() as server:
     corrected = timed("the largest correction", "POST", "/staff/3/corrections", {"reason": "Paper records", "add": added})
     assert len(corrected["added"]) == len(added)
     assert len(timed("a page of entries", "GET", "/staff/3/entries")["items"]) == 200
+
+    # A month that ends today or tomorrow, and one in the middle of the forgetful teachers' visits.
+    for back in [0, DAYS // 2]:
+        month = f"from={ago(days=back + 30)[:10]}&to={ago(days=back)[:10]}"
+        assert len(timed("a month's log", "GET", f"/rooms/2/log?{month}")["stretches"]) > 50
+        assert len(timed("a month's lapses", "GET", f"/lapses?{month}")["lapses"]) == (back == 0)
+        attendance = timed("a month's attendance", "GET", f"/attendance?{month}")
+        assert [len(attendance[key]) for key in ["children", "staff"]] == [0 if back else CHILDREN, 401]
