@@ -17,4 +17,11 @@ pub fn adult_at(at: Moment, place: Place, arrived_at: Moment?) -> Who {
 }
 
 // The first moment at which someone who arrived then is overdue.
-pub fn overdue_from(arrived_at: Moment) -> Moment { arrived_at + 1h * max_hours }
+pub fn overdue_from(arrived_at: Moment) -> Moment {
+  // Moments stop at the end of their range, some 18,000 years from now.
+  claim every at: Moment {
+    if at < at + 1us { (at < result) == (at - arrived_at < 14h) }
+  }
+
+  arrived_at + 1h * max_hours
+}
