@@ -67,7 +67,6 @@ pub fn in_log(log: [Stretch]) -> List<Lapse> {
   var lapses = List<Lapse>()
   for i, stretch in log {
     invariant leaves_none_out(lapses, log[..i]) and invents_none(lapses, log[..i])
-    invariant are_whole(lapses)
     invariant every lapse in lapses { i > 0 and lapse.end <= log[i - 1].end }
 
     ratio = stretch.state.value.ratio

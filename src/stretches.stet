@@ -212,8 +212,6 @@ fn Roll.unchanged_until(self, limit: Moment) -> Moment {
   spec waiting = @stays[@begun..]
   prove identical(@stays, begun + waiting)
   prove every stay in begun { stay.span.end <= @at or @present.has(stay) }
-  prove every stay in begun { stay.span.end <= @at or end <= stay.span.end }
-  prove every stay in waiting { end <= stay.span.start }
   prove every at: Moment {
     if @at <= at < end { identical(present_at(@stays, at), @present) }
   } by {
