@@ -300,6 +300,32 @@ test "the reports of the day when the clocks go forward leave out who left as it
   })
 }
 
+test "a reported birthday is at midnight after the clocks have gone forward too" {
+  with_center(() => {
+    it_is(at("06:00", day: 16))
+    correct(ada, add: [(at("08:00"), :arrival(ducks))])
+    expect log(ducks, from: 13, to: 15)
+        .map(one => (one.start, one.state.value.ratio.youngest_months))
+      == [(at("00:00", day: 13), some(5)), (moment("2027-03-15T00:00:00-05:00"), some(6))]
+  })
+}
+
+test "after a clock was ahead, a report reaches as far as the history, and has the same ages" {
+  with_center(() => {
+    take_steps([
+      (at("07:00", day: 5), ann, :arrival(ducks)),
+      (at("08:00", day: 5), eve, :arrival(ducks)),
+    ])
+    next_turn_is_at(at("09:00", day: 5))
+    it_is(at("12:00"))
+
+    state = log(ducks, from: 5)[2].state.value
+    expect state.ratio.youngest_months == 11
+    expect json.encode(state.ratio) == center.history(ducks, at("08:00", day: 5)).json_at("ratio")
+    expect report("/lapses", from: 6).text_at("code") == "future"
+  })
+}
+
 test "a report rounds each visit down once, after its parts are added" {
   with_center(() => {
     take_steps([
