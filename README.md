@@ -64,6 +64,7 @@ Only a director may call these.
 | `POST`, `DELETE /staff/:id/token` | Replaces or revokes their token |
 | `PUT`, `DELETE /children/:id/guardians/:guardian_id` | Authorizes the guardian, or revokes that |
 | `GET /rooms/:id/history?at=TIME` | Who was in it then, and the ratio that applied. Send an RFC 3339 time, with `%2B` for a plus |
+| `GET /rooms/:id/log`, `/lapses`, `/attendance` | Reports for an inspector (below). Each takes `?from=DATE&to=DATE` |
 | `GET /children/:id/entries`, `/staff/:id/entries` | Their entries, newest first, with the voided ones |
 | `POST /children/:id/corrections`, `/staff/:id/corrections` | `{reason, void: [entry ids], add: [{at, action, room_id or guardian_id}]}`. An action is named as its route is, or is `unauthorized_exit` (below) |
 | `POST /children/:id/birth_date` | `{reason, born_on}` |
@@ -78,6 +79,43 @@ A refused step gets 409, with the reason in `error` and one of these in `code`: 
 is overdue), or `out_of_place` (the step can't start from where the person is). A correction never
 gets `shift_over`, but can get `same_moment`, `no_such_entry` or `before_birth`. NOTES.md has the
 finer rules.
+
+## Reports for an inspector
+
+    today=$(TZ=America/Chicago date +%F)
+    call GET "/rooms/1/log?from=$today&to=$today"
+    call GET "/lapses?from=2026-12-01&to=2026-12-31"
+    call GET "/attendance?from=$today&to=$today"
+
+`from` and `to` are days in the center's time zone, both included, and 31 at most. Each reply has the
+period's `start`, which is the first moment of `from`, and its `end`, which is the first moment after
+`to`, or the present if that's sooner. Every span includes its start and not its end. The reports
+aren't paged, go by the record as now corrected, and include whoever was there at the start. All
+`seconds` are elapsed time, totaled and then rounded down.
+
+A missing or malformed date gets 400. So do too many days or `to` before `from` (`bad_period`), and
+otherwise a `from` after today (`future`).
+
+**A room's log** has its `name`, and `stretches` that cover the period in order. Each is
+`{start, end, children, adults, overdue, ratio}`, with ascending ids in the lists and `ratio` as in
+the history. A new one begins exactly when one of those four changes, even with no entry, as when an
+adult becomes overdue, a table is set or the youngest child grows a month older.
+
+**`lapses`** lists each unbroken time when a room wasn't `covered`, cut to the period, by start and
+then room id. Each is `{room_id, name, start, end, seconds, adults_missing}`. The last is the most
+that the room lacked in that time, or null if any of it was `no_ratio`. A lapse may have 0 seconds.
+
+**The attendance** has `children` and `staff`, which list by id everyone with a visit that overlaps
+the period, as `{id, name, seconds, visits}`. Their `seconds` is the sum of their visits'. A visit
+runs from an arrival to the pickup, unauthorized exit or departure that ends it. The oldest is first.
+
+| A visit's field | What it shows |
+|-|-|
+| `arrived_at`, `left_at` | The true times, even outside the period |
+| `left_by` | The action that ended it. This and `left_at` are null while it's open |
+| `guardian` | `{id, name}` for a pickup, even if they've since been revoked, and otherwise null |
+| `seconds` | How long they counted in a room within the period, without breaks or overdue time |
+| `corrected` | Whether a correction added one of its entries, or voided one of that person's dated from its arrival to its end, both included |
 
 ## Overdue adults
 
@@ -106,6 +144,10 @@ child is away, and may arrive again. It's listed under its own name, and can be 
   time until the clock catches up. The history misses those days, and no route can undo that. The 14
   hours go by recorded time too: whoever was signed in is overdue at once, and whoever signs in
   afterward can't become overdue until the clock catches up.
+- A report doesn't wait for a step that's still being saved. So the last moments of one that runs to
+  the present may read differently afterward, as the history's may.
+- A month's report for 10 rooms, 150 children and 30 adults takes 0.1 to 0.2 seconds after three years
+  of entries. Run Postgres's `analyze` after a restore or a bulk import, or it can take seconds.
 
 ## What's proved, and what isn't
 
@@ -146,6 +188,17 @@ whom the query found, and a report's lists are only tested.
 later than the one before, and can start from where that left the person. Finding those entries and
 acting on the check are only tested, against a judge of the person's whole record.
 
+**Proved of the log and the lapses,** given who was in which room for which times, and the period's
+dates and tables:
+- A room's stretches cover the period in order. None is empty, and each differs from the one before.
+- No change is missed, however brief. At every moment of a stretch, working the room out afresh would
+  give that stretch's lists and ratio.
+- The lapses are exactly the log's uncovered times, and none is empty or split in two.
+  `adults_missing` is the most that any of its stretches lacked, or null if one had no ratio.
+
+Finding those times, dates and tables is only tested. So are turning the people who are present into
+a stretch's lists and ratio, the period, the lapses' order and `seconds`, and all of the attendance.
+
 **Checked by the database on every write:**
 - A step leaves enough adults in each room that a child entered or an adult left. It counts from the
   saved entries, leaves out overdue adults, and trusts the service for the center's date. A step that
@@ -162,6 +215,9 @@ acting on the check are only tested, against a judge of the person's whole recor
 **Only tested:**
 - The answers about the past, and the whole service against a plain model of the spec, with
   corrections, departures, overdue adults, unauthorized exits, birthdays and crashes.
+- That an inspector's three reports agree with the history and with that model.
+- That a report has a simultaneous group move or correction whole or not at all, writes nothing, and
+  holds up no step, even when 40 are stalled at once.
 - That simultaneous requests take turns, even across two copies of the server, and that a pickup
   that's sent again after a crash or a lost reply is saved once.
 - That a change which waits for its turn is dated after that wait.
