@@ -1,9 +1,10 @@
 # Notes
 
 ## Open questions about the spec
-- **Which day is "today" for a report, while recorded time is ahead of the clock?** Here both today
-  and the present go by recorded time, so a report reaches every moment that the history does. By the
-  clock's date, entries made since the clock was ahead could be out of every report's reach.
+- **What if a guardian has picked the child up since the last day that the director now gives?** Here
+  that day is refused with 409 `later_pickup`, since by rule 3 nothing unauthorized may read as a
+  pickup. The guardian stays authorized until she revokes them, gives a day no earlier than that
+  pickup's, or corrects the pickup and sends the day again.
 
 ## Rules that must always hold
 1. No break, move, arrival or end of a shift leaves a room short of adults, even when requests come
@@ -25,6 +26,10 @@
 9. A report shows one state of the record. A group move or a correction that's saved meanwhile is in
    it whole or not at all.
 10. A report changes nothing, and no step at the desk has to wait its turn behind one.
+11. Once an authorization's last day is over, the desk refuses that guardian, though nobody has done
+    anything more.
+12. A last day reaches only the child and the guardian that it names. Authorizations from before
+    there were last days have none.
 
 ## Other rules
 - An arrival at a full room is refused, like a move. Bring in another adult or choose another room.
@@ -61,7 +66,14 @@
   can be authorized again, from that moment on.
 - An authorization can't be backdated, so a correction can't record a pickup by someone who wasn't
   authorized at its time. That's an `unauthorized_exit`.
+- An authorization that has ended is never changed. Authorizing the guardian again leaves the time
+  between unauthorized, and the new one's last day doesn't shorten an earlier one.
+- A last day may be moved to before its authorization began. That one is kept, and covers no moment.
+- Whether a last day is over, or `past`, goes by recorded time. Its end is fixed when it's set, so a
+  later change of TIME_ZONE doesn't move it.
 - The past is shown with people's and rooms' names as they are now.
+- A report's "today" and its present go by recorded time, so it reaches every moment that the history
+  does, even while recorded time is ahead of the clock.
 - A room's log for a time before the room was added shows it empty and covered.
 - A report from today that's asked for at the very first moment of the day has `end` equal to `start`,
   and lists nothing.
