@@ -33,6 +33,18 @@ pub fn dates_during(period: Span) -> List<Since<Date>> {
   dates
 }
 
+// The first moment after a day.
+pub fn end_of(day: Date, here: Zone) -> Moment {
+  claim if 0 < day.year < 9998 { day.is_before(here.to_local(result).date) }
+  claim every earlier: Moment {
+    if 0 < day.year < 9998 and earlier < result { not day.is_before(here.to_local(earlier).date) }
+  }
+
+  // No date follows 9999-12-31.
+  next = day.plus_days(1) else return here.start_of_day(day) + 24h
+  here.start_of_day(next)
+}
+
 pub fn age_in_months(born_on: Date, day: Date) -> Int {
   // A month is complete once the day of birth has come. If the month lacks that day, it never does,
   // so the child grows older on the 1st of the next.

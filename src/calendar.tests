@@ -105,3 +105,16 @@ test "wherever the clock has been, ages go by the date that it shows now" (setti
     }
   })
 }
+
+test "a day ends at the first moment of the next, whatever the clocks do" {
+  (zone_name, date, end) = each(
+    ("America/Chicago", "2027-03-02", "2027-03-03T06:00:00Z"),
+    ("America/Chicago", "2027-03-14", "2027-03-15T05:00:00Z"),
+    ("America/Chicago", "2027-11-07", "2027-11-08T06:00:00Z"),
+    ("Atlantic/Azores", "2027-03-27", "2027-03-28T01:00:00Z"),  // Midnight is skipped.
+    ("Atlantic/Azores", "2027-10-30", "2027-10-31T00:00:00Z"),  // Midnight comes twice.
+    ("Asia/Tokyo", "9999-12-31", "9999-12-31T15:00:00Z"),
+  )
+  here = tzdata.load(zone_name) else panic("it's a zone")
+  expect end_of(Date.parse(date) else panic("it's a date"), here) == time.parse(end)
+}
