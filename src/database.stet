@@ -216,6 +216,70 @@ pub Migrations is db.Schema {
         """,
     ),
     db.step("validate_child_actions", "alter table entry validate constraint entry_check1"),
+    // `ends_at` is the first moment after the last day, since the database lacks the time zone. An
+    // older build would go on listing a guardian after that, so it mustn't start.
+    db.step(
+      "add_permit_last_day",
+      """
+        alter table permit
+          add last_day date,
+          add ends_at timestamptz,
+          add constraint last_day_has_an_end check ((last_day is null) = (ends_at is null))
+        """,
+    ).block_rollback(),
+    db_rules.on_insert(
+      "pickup_is_permitted",
+      "entry",
+      """
+        new.guardian_id is null or exists (
+          select 1 from permit
+          where permit.child_id = new.child_id and permit.guardian_id = new.guardian_id
+            and permit.granted_at <= new.at
+            and (permit.revoked_at is null or new.at < permit.revoked_at)
+            and (permit.ends_at is null or new.at < permit.ends_at))
+        """,
+    ),
+    db_rules.drop("pickup_is_authorized"),
+    db_rules.on_update(
+      "ended_permit_is_final",
+      "permit",
+      "old.ends_at is null or (select last_turn_at from desk) < old.ends_at",
+    ),
+    // A pickup from before this permit began was allowed by another.
+    db_rules.on_update(
+      "last_day_follows_pickups",
+      "permit",
+      """
+        not exists (
+          select 1 from entry
+          where entry.child_id = new.child_id and entry.guardian_id = new.guardian_id
+            and entry.voided_in is null and entry.at >= new.granted_at and entry.at >= new.ends_at)
+        """,
+    ),
+    // An update may now change the last day, and revoke nothing.
+    db_rules.on_update(
+      "permit_is_revoked_now",
+      "permit",
+      """
+        new.revoked_at is null or (
+          new.revoked_at = (select last_turn_at from desk)
+          and (new.last_day, new.ends_at) is not distinct from (old.last_day, old.ends_at))
+        """,
+    ),
+    db_rules.drop("permit_ends_now"),
+    // An index can't tell that a permit has ended, and would refuse the next one.
+    db_rules.on_insert(
+      "one_permit_at_a_time",
+      "permit",
+      """
+        not exists (
+          select 1 from permit other
+          where other.child_id = new.child_id and other.guardian_id = new.guardian_id
+            and other.id <> new.id and other.revoked_at is null
+            and (other.ends_at is null or new.granted_at < other.ends_at))
+        """,
+    ),
+    db.step("drop_one_open_permit", "drop index concurrently if exists one_open_permit"),
   ]
 }
 

@@ -40,8 +40,8 @@ test "the database refuses a pickup by someone who isn't authorized" {
     (mae, former, neighbor) =
       (add_guardian("Mae", ada), add_guardian("Lee", ada), add_guardian("Sam", cy))
     _ = director().delete("/children/{ada}/guardians/{former}")
-    expect release_to(former) == "pickup_is_authorized"
-    expect release_to(neighbor) == "pickup_is_authorized"
+    expect release_to(former) == "pickup_is_permitted"
+    expect release_to(neighbor) == "pickup_is_permitted"
     expect release_to(mae) is none
   })
 }
@@ -106,7 +106,7 @@ fn revoke_after_last_turn(by: Duration) -> Text? {
   refuser("update permit set revoked_at = (select last_turn_at from desk) + {by}, revoked_by = 1")
 }
 
-test "the database lets a permit be revoked once, and changed in no other way" {
+test "the database lets a permit be revoked once, and never deleted or given to someone else" {
   with_open_center(open => {
     ada = open.admit(center.baby, open.ducks)
     _ = add_guardian("Mae", ada)
@@ -117,8 +117,8 @@ test "the database lets a permit be revoked once, and changed in no other way" {
       update permit set child_id = 2, revoked_at = (select last_turn_at from desk), revoked_by = 1
       """)
       == "permit_is_only_revoked"
-    expect revoke_after_last_turn(0s - 1us) == "permit_ends_now"
-    expect revoke_after_last_turn(1us) == "permit_ends_now"
+    expect revoke_after_last_turn(0s - 1us) == "permit_is_revoked_now"
+    expect revoke_after_last_turn(1us) == "permit_is_revoked_now"
     expect revoke_after_last_turn(0s) is none
 
     _ = center.add_room("A later turn")
@@ -134,6 +134,49 @@ test "the database refuses a revocation that would leave a pickup unauthorized" 
     ada = open.admit(center.baby, open.ducks)
     _ = open.ann.release(ada, add_guardian("Mae", ada))
     expect revoke_after_last_turn(0s) == "revocation_follows_pickups"
+  })
+}
+
+fn end_after_last_turn(by: Duration) -> Text? {
+  refuser(
+    "update permit set last_day = '2027-03-01', ends_at = (select last_turn_at from desk) + {by}"
+  )
+}
+
+fn permit_again() -> Text? {
+  refuser("""
+    insert into permit (child_id, guardian_id, granted_at, granted_by)
+    select 1, 1, last_turn_at, 1 from desk
+    """)
+}
+
+test "the database treats a permit like a revoked one from the moment that it ends" {
+  with_open_center(open => {
+    mae = add_guardian("Mae", open.admit(center.baby, open.ducks))
+    expect permit_again() == "one_permit_at_a_time"
+    expect refuser("update permit set last_day = '2027-03-01'") == "last_day_has_an_end"
+    expect end_after_last_turn(1us) is none
+    expect permit_again() == "one_permit_at_a_time"
+
+    expect refuser("update desk set last_turn_at = (select ends_at from permit)") is none
+    expect release_to(mae) == "pickup_is_permitted"
+    expect end_after_last_turn(1h) == "ended_permit_is_final"
+    expect refuser("update permit set last_day = null, ends_at = null") == "ended_permit_is_final"
+    expect revoke_after_last_turn(0s) == "ended_permit_is_final"
+    expect permit_again() is none
+    expect release_to(mae) is none
+  })
+}
+
+test "the database refuses an end that would leave a pickup unauthorized, unless that's void" {
+  with_open_center(open => {
+    ada = open.admit(center.baby, open.ducks)
+    pickup = open.ann.release(ada, add_guardian("Mae", ada))
+    expect end_after_last_turn(0s) == "last_day_follows_pickups"
+    expect end_after_last_turn(1us) is none and end_after_last_turn(1h) is none
+
+    void_entry("/children/{ada}", pickup.int_at("id"))
+    expect end_after_last_turn(0s - 1h) is none
   })
 }
 

@@ -1,5 +1,5 @@
-// Guardians, and which children each may pick up. An authorization is kept after it's revoked, so
-// that a past pickup can be checked against it.
+// Guardians, and which children each may pick up. An authorization is kept after it ends or is
+// revoked, so that a past pickup can be checked against it.
 import error
 import json { Json }
 import sql { Row }
@@ -22,13 +22,20 @@ pub fn add_routes(edit router: access.Router) {
 
 pub data Guardian is Json, Row { id: Int, name: Text }
 
-pub fn was_authorized(edit tx: Tx, guardian_id: Int, child_id: Int, at: Moment) -> Bool {
-  tx.one<Int>("""
-    select id from {access.permits()}
-    where child_id = {child_id} and guardian_id = {guardian_id}
-      and granted_at <= {at} and (revoked_at is null or {at} < revoked_at)
+// The permits that let someone pick this child up at a moment. No guardian has more than one.
+fn in_force(child_id: Int, at: Moment) -> sql.Rows<access.Permits> {
+  access.permits().where("""
+    child_id = {child_id} and granted_at <= {at}
+      and (revoked_at is null or {at} < revoked_at) and (ends_at is null or {at} < ends_at)
     """)
-    is not none
+}
+
+fn find_permit(edit tx: Tx, guardian_id: Int, child_id: Int, at: Moment) -> Int? {
+  tx.one<Int>("select id from {in_force(child_id, at)} where guardian_id = {guardian_id}")
+}
+
+pub fn was_authorized(edit tx: Tx, guardian_id: Int, child_id: Int, at: Moment) -> Bool {
+  find_permit(edit tx, guardian_id, child_id, at) is not none
 }
 
 fn list_guardians(_: AnyStaff, paging: Paging) -> Page<Guardian> {
@@ -53,11 +60,8 @@ fn rename_guardian(director: Director, edit tx: Tx, id: Int, new: Named) {
 
 fn list_authorized(_: AnyStaff, edit tx: Tx, child_id: Int, paging: Paging) -> Page<Guardian> {
   _ = children.find(edit tx, child_id)
-  authorized = access.guardians().where("""
-    guardian.id in (
-      select permit.guardian_id from {access.permits()}
-      where permit.child_id = {child_id} and permit.revoked_at is null)
-    """)
+  permits = in_force(child_id, access.now(edit tx))
+  authorized = access.guardians().where("guardian.id in (select permit.guardian_id from {permits})")
   tx.page<Guardian>(authorized, "id", paging.page())
 }
 
@@ -65,19 +69,21 @@ fn authorize(director: Director, edit tx: Tx, child_id: Int, guardian_id: Int) {
   office = access.take_director_turn(edit tx, director)
   child = children.find(edit tx, child_id)
   guardian = error.found(tx.find<Guardian>(access.guardians(), guardian_id))
+  if was_authorized(edit tx, guardian.id, child.id, office.turn.now) { return }
+
   tx.execute("""
     insert into {office.permits()} (child_id, guardian_id, granted_at, granted_by)
     values ({child.id}, {guardian.id}, {office.turn.now}, {office.turn.staff_id})
-    on conflict (child_id, guardian_id) where revoked_at is null do nothing
     """)
 }
 
 // It's a 404 if the guardian isn't authorized, so that a mistyped id can't pass for a revocation.
 fn revoke(director: Director, edit tx: Tx, child_id: Int, guardian_id: Int) {
   office = access.take_director_turn(edit tx, director)
+  permit_id = error.found(find_permit(edit tx, guardian_id, child_id, office.turn.now))
   tx.must_change("""
     update {office.permits()}
     set revoked_at = {office.turn.now}, revoked_by = {office.turn.staff_id}
-    where child_id = {child_id} and guardian_id = {guardian_id} and revoked_at is null
+    where id = {permit_id}
     """)
 }
