@@ -2,9 +2,10 @@
 // and clock. The clock starts on 2027-03-01, just after 09:00 UTC, which is 03:00 at the center.
 import json
 import keys { FakeKeys }
+import sql
 import time
 import server/db { Schema }
-import server/scenarios { Reply, TestClient, as_user }
+import server/scenarios { Reply, TestClient, as_user, move_clock }
 import server/test_db
 import ./database
 import ./main
@@ -137,4 +138,24 @@ pub fn history(room_id: Int, at: Moment) -> Reply {
 
 pub fn ids_in(reply: Reply, list: Str) -> List<Int> {
   List.filled_by(reply.int_at("{list}.size"), i => reply.int_at("{list}.{i}.id"))
+}
+
+pub fn moment(text: Str) -> Moment { time.parse(text) else panic("it's a time") }
+
+// A time at the center in March 2027. It's in standard time, which ends early on the 14th.
+pub fn at(clock: Str, day: Int = 2) -> Moment {
+  moment("2027-03-{day.zero_pad(2)}T{clock}:00-06:00")
+}
+
+pub fn it_is(now: Moment) { move_clock(now - Clock.now()) }
+
+pub fn behind_the_routes(statement: sql.Statement) {
+  with db.Pool = db.new_pool(), db.Db = test_db.of_scene() { _ = db.execute(statement) }
+}
+
+// A request takes a little time, so this leaves the clock just behind a turn that it makes up.
+pub fn next_turn_is_at(when: Moment) {
+  it_is(when - 10s)
+  last = when - 1us
+  behind_the_routes("update desk set last_turn_at = {last} where last_turn_at <> {last}")
 }

@@ -3,11 +3,13 @@
 import error
 import json { Json }
 import sql { Row }
+import time { Date }
 import server/db { Page, Tx }
 import server/http { Created }
 import server/row
 import server/verbs { Verbs }
 import ./access { AnyStaff, Director }
+import ./calendar
 import ./children
 import ./forms { Added, Name, Named, Paging }
 
@@ -58,22 +60,51 @@ fn rename_guardian(director: Director, edit tx: Tx, id: Int, new: Named) {
   tx.must_change("update {office.guardians()} set name = {new.name} where id = {id}")
 }
 
-fn list_authorized(_: AnyStaff, edit tx: Tx, child_id: Int, paging: Paging) -> Page<Guardian> {
+data Authorized is Row { id: Int, name: Text, last_day: Date? }
+Authorized is Json { writes_null = true }
+
+fn list_authorized(_: AnyStaff, edit tx: Tx, child_id: Int, paging: Paging) -> Page<Authorized> {
   _ = children.find(edit tx, child_id)
   permits = in_force(child_id, access.now(edit tx))
-  authorized = access.guardians().where("guardian.id in (select permit.guardian_id from {permits})")
-  tx.page<Guardian>(authorized, "id", paging.page())
+  authorized: sql.Rows<Authorized> = """
+    select guardian.id, guardian.name, permit.last_day
+    from {access.guardians()} join {permits} on permit.guardian_id = guardian.id
+    """
+  tx.page<Authorized>(authorized, "id", paging.page())
 }
 
-fn authorize(director: Director, edit tx: Tx, child_id: Int, guardian_id: Int) {
+type LastDay = Date where it.year > 0, "can't be in the year 0"  // Postgres has no such year.
+data Terms is Json { last_day: LastDay? = none }
+
+fn authorize(
+  director: Director,
+  edit tx: Tx,
+  child_id: Int,
+  guardian_id: Int,
+  body: http.Body,
+  terms: http.Later<Terms>,
+) {
+  last_day = if body.bytes.is_empty() { none } else { terms.read().last_day }
+  ends_at = last_day.map(day => calendar.end_of(day, calendar.center_zone()))
   office = access.take_director_turn(edit tx, director)
   child = children.find(edit tx, child_id)
   guardian = error.found(tx.find<Guardian>(access.guardians(), guardian_id))
-  if was_authorized(edit tx, guardian.id, child.id, office.turn.now) { return }
+
+  if find_permit(edit tx, guardian.id, child.id, office.turn.now) is some(permit_id) {
+    tx.must_change("""
+      update {office.permits()} set last_day = {last_day}, ends_at = {ends_at} where id = {permit_id}
+      """)
+    return
+  }
+
+  if ends_at is some(end) {
+    error.check(office.turn.now < end, "That last day is already over.", code: "past")
+  }
 
   tx.execute("""
-    insert into {office.permits()} (child_id, guardian_id, granted_at, granted_by)
-    values ({child.id}, {guardian.id}, {office.turn.now}, {office.turn.staff_id})
+    insert into {office.permits()} (child_id, guardian_id, granted_at, granted_by, last_day, ends_at)
+    values (
+      {child.id}, {guardian.id}, {office.turn.now}, {office.turn.staff_id}, {last_day}, {ends_at})
     """)
 }
 

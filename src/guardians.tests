@@ -1,6 +1,11 @@
 import keys
-import server/scenarios
-import ./center { add_child, add_guardian, director, outcome, send, with_open_center, with_server }
+import server/scenarios { Reply }
+import server/test_db
+import ./center {
+  add_child, Teacher, add_child, add_guardian, at, director, it_is, moment, next_turn_is_at,
+  outcome, send, with_open_center, with_server,
+}
+import ./story { Line }
 
 with scenarios
 with Keys, keys.KeyChecks = center.fake_keys()
@@ -10,7 +15,8 @@ test "a guardian is authorized for one child at a time, until that's revoked" {
     (ada, bo) = (add_child("Ada", "2026-06-01"), add_child("Bo", "2026-06-01"))
     path = "/children/{ada}/guardians/{add_guardian("Mae", ada)}"
     expect director().put(path, "").status() == 204
-    expect director().get("/children/{ada}/guardians").json_at("items") == `[{"id":1,"name":"Mae"}]`
+    expect director().get("/children/{ada}/guardians").json_at("items")
+      == `[{"id":1,"name":"Mae","last_day":null}]`
     expect director().get("/children/{bo}/guardians").int_at("items.size") == 0
 
     expect director().delete(path).status() == 204
@@ -71,5 +77,189 @@ test "mending a name changes no other guardian's or child's" {
     expect director().patch("{list}/2", `{"name":"Bo"}`).status() == 204
     listed = director().get(list)
     expect [0, 1, 2].map(i => listed.text_at("items.{i}.name")) == ["Al", "Bo", "Cy"]
+  })
+}
+
+// ## Last days
+
+table Kid | id: Int {
+  ada     | 1
+  ben     | 2
+}
+
+table Adult | id: Int {
+  mae       | 1
+  ned       | 2
+}
+
+// It's 08:00 on March 2. Ada and Ben are in a room, and only Mae is authorized, for Ada.
+fn with_neighbor(scene: fn(Teacher)) {
+  with_open_center(open => {
+    for _ in Kid.all { _ = open.admit(center.toddler, open.ducks) }
+    _ = add_guardian("Mae", Kid.ada.id)
+    _ = director().post("/guardians", `{"name":"Ned"}`)
+    it_is(at("08:00"))
+    scene(open.ann)
+  })
+}
+
+// Ned is also authorized for Ada, for that day.
+fn with_one_day(scene: fn(Teacher)) {
+  with_neighbor(ann => {
+    expect allow("2027-03-02").status() == 204
+    scene(ann)
+  })
+}
+
+const ned_for_ada: Str = "/children/1/guardians/2"
+const ned_for_ben: Str = "/children/2/guardians/2"
+
+fn allow(last_day: Str, path: Str = ned_for_ada) -> Reply {
+  director().put(path, json.object().put("last_day", last_day).finish())
+}
+
+// Each guardian on the child's list, with any last day.
+fn listed(kid: Kid = :ada) -> Text {
+  items = director().get("/children/{kid.id}/guardians").json_at("items")
+  json.decode<List<Authorized>>(items)
+    .map(one => if one.last_day is some(day) { "{one.name} to {day}" } else { one.name })
+    .join(", ")
+}
+
+fn pick_up(when: Moment, kid: Kid = :ada, by: Adult = :ned) -> Text {
+  next_turn_is_at(when)
+  outcome(director().post("/children/{kid.id}/pickup", story.Deed.pickup(by.id).body()))
+}
+
+fn add_neds_pickup(when: Moment) -> Text {
+  var lines = List<Line>()
+  pickup = Line { at: when, deed: :pickup(Adult.ned.id) }
+  outcome(story.correct("/children/1", edit lines, [], [pickup]))
+}
+
+test "a last day is listed with the child's guardians alone, and lasts to its final moment" {
+  with_one_day(ann => {
+    expect ann.client.get("/children/1/guardians").json_at("items")
+      == `[{"id":1,"name":"Mae","last_day":null},{"id":2,"name":"Ned","last_day":"2027-03-02"}]`
+    expect pick_up(at("00:00", day: 3) - each(1s, 1us)) == "201"
+    expect ann.client.get("/guardians").json_at("items")
+      == `[{"id":1,"name":"Mae"},{"id":2,"name":"Ned"}]`
+  })
+}
+
+test "an authorization ends by itself at midnight, for just that child and that guardian" {
+  with_one_day(_ => {
+    expect director().put(ned_for_ben, "").status() == 204
+    midnight = moment("2027-03-03T06:00:00Z")
+    expect pick_up(midnight) == "not_authorized"
+    expect director().delete(ned_for_ada).status() == 404
+    expect pick_up(midnight, :ben) == "201"
+    expect listed() == "Mae" and listed(:ben) == "Ned"
+    expect pick_up(midnight + 1us, by: :mae) == "201"
+  })
+}
+
+test "a correction can add a pickup from before the end, and none from then on" {
+  with_one_day(_ => {
+    it_is(at("09:00", day: 3))
+    expect listed() == "Mae"  // Nothing has been written since he was authorized.
+    expect add_neds_pickup(at("00:00", day: 3)) == "not_authorized"
+    expect add_neds_pickup(at("17:00")) == "201"
+    attendance = director().get("/attendance?from=2027-03-02&to=2027-03-02")
+    expect attendance.json_at("children.0.visits.0.guardian") == `{"id":2,"name":"Ned"}`
+  })
+}
+
+test "a last day can be put off, even to the day when the clocks go forward" {
+  with_one_day(_ => {
+    it_is(at("12:00"))
+    expect allow("2027-03-14").status() == 204
+    expect listed() == "Mae, Ned to 2027-03-14"
+    (when, expected) = each(("04:59:59", "201"), ("05:00:00", "not_authorized"))
+    expect pick_up(moment("2027-03-15T{when}Z")) == expected
+  })
+}
+
+test "a request without a last day removes it" {
+  with_one_day(_ => {
+    it_is(at("12:00"))
+    expect director().put(ned_for_ada, each("", `{}`, `{"last_day":null}`)).status() == 204
+    expect listed() == "Mae, Ned"
+    expect pick_up(moment("2027-04-01T17:00:00-05:00")) == "201"
+  })
+}
+
+test "revoking doesn't wait for the last day" {
+  with_one_day(_ => {
+    it_is(at("10:00"))
+    expect director().delete(ned_for_ada).status() == 204
+    expect pick_up(at("11:00")) == "not_authorized"
+  })
+}
+
+test "an authorization can be given a last day that's already over" {
+  with_neighbor(_ => {
+    for path in [ned_for_ada, ned_for_ben] { expect director().put(path, "").status() == 204 }
+    it_is(at("12:00", day: 8))
+    expect allow("2027-03-05").status() == 204
+    expect listed() == "Mae" and listed(:ben) == "Ned"
+    expect pick_up(at("12:01", day: 8)) == "not_authorized"
+    expect add_neds_pickup(at("09:00", day: 8)) == "not_authorized"
+    expect add_neds_pickup(at("17:00", day: 5)) == "201"
+  })
+}
+
+test "a new authorization can't be over already, and leaves the time since the last unauthorized" {
+  with_one_day(_ => {
+    next_turn_is_at(at(each("00:00", "08:00"), day: 4))
+    refusal = allow("2027-03-03")
+    expect refusal.status() == 400 and refusal.text_at("code") == "past"
+    expect listed() == "Mae"
+
+    expect allow("2027-03-04").status() == 204
+    expect listed() == "Mae, Ned to 2027-03-04"
+    expect add_neds_pickup(at("17:00", day: 3)) == "not_authorized"
+    expect pick_up(at("17:00", day: 4)) == "201"
+    expect director().delete(ned_for_ada).status() == 204
+  })
+}
+
+test "a malformed or misspelled last day, or a teacher's, is refused and changes nothing" {
+  with_one_day(ann => {
+    it_is(at("12:00"))
+    for value in [`"2027-02-30"`, `5`, `""`, `"2027-03-09T00:00:00Z"`, `"0000-01-01"`] {
+      refusal = director().put(ned_for_ada, "\{\"last_day\":{value}}")
+      expect refusal.status() == 400 and refusal.contains("last_day")
+    }
+
+    for body in [`{"lastday":"2027-03-09"}`, `{"last_day":`, `"2027-03-09"`] {
+      expect director().put(ned_for_ada, body).status() == 400
+    }
+
+    expect ann.client.put(ned_for_ada, `{"last_day":"2027-03-09"}`).status() == 403
+    expect listed() == "Mae, Ned to 2027-03-02"
+  })
+}
+
+test "a last day may be at either end of the calendar" {
+  with_one_day(_ => {
+    expect allow("9999-12-31").status() == 204
+    expect listed() == "Mae, Ned to 9999-12-31"
+    expect allow("0001-01-01").status() == 204
+    expect listed() == "Mae"
+    expect test_db.rows("select 1 from permit where guardian_id = 2").size == 1
+  })
+}
+
+test "a last day goes by recorded time, so setting the clock back revives nobody" {
+  with_one_day(ann => {
+    it_is(at("08:00", day: 5))
+    _ = center.add_room("Hall")
+    it_is(at("12:00"))
+    expect listed() == "Mae"
+    expect outcome(ann.release(Kid.ada.id, Adult.ned.id)) == "not_authorized"
+    expect allow("2027-03-04").text_at("code") == "past"
+    expect allow("2027-03-05").status() == 204
+    expect outcome(ann.release(Kid.ada.id, Adult.ned.id)) == "201"
   })
 }

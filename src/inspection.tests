@@ -1,11 +1,8 @@
 // The reports, on days whose every time is known. A time is the center's, in March 2027.
 import keys
-import sql
 import tasks
-import time
 import server/scenarios { Reply, move_clock }
-import server/test_db
-import ./center { director, outcome }
+import ./center { at, behind_the_routes, director, it_is, moment, next_turn_is_at, outcome }
 import ./story { Deed, Line }
 
 with scenarios
@@ -36,24 +33,6 @@ fn with_center(first_band: Int = 0, scene: fn()) {
 
     scene()
   })
-}
-
-fn moment(text: Str) -> Moment { time.parse(text) else panic("it's a time") }
-
-// This is in standard time, which ends early on the 14th.
-fn at(clock: Str, day: Int = 2) -> Moment { moment("2027-03-{day.zero_pad(2)}T{clock}:00-06:00") }
-
-fn it_is(now: Moment) { move_clock(now - Clock.now()) }
-
-fn behind_the_routes(statement: sql.Statement) {
-  with db.Pool = db.new_pool(), db.Db = test_db.of_scene() { _ = db.execute(statement) }
-}
-
-// A request takes a little time, so this leaves the clock just behind a turn that it makes up.
-fn next_turn_is_at(when: Moment) {
-  it_is(when - 10s)
-  last = when - 1us
-  behind_the_routes("update desk set last_turn_at = {last} where last_turn_at <> {last}")
 }
 
 // Takes each step at the desk, at exactly its time.
