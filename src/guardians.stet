@@ -91,6 +91,7 @@ fn authorize(
   guardian = error.found(tx.find<Guardian>(access.guardians(), guardian_id))
 
   if find_permit(edit tx, guardian.id, child.id, office.turn.now) is some(permit_id) {
+    if ends_at is some(end) { must_follow_pickups(edit tx, permit_id, end) }
     tx.must_change("""
       update {office.permits()} set last_day = {last_day}, ends_at = {ends_at} where id = {permit_id}
       """)
@@ -106,6 +107,20 @@ fn authorize(
     values (
       {child.id}, {guardian.id}, {office.turn.now}, {office.turn.staff_id}, {last_day}, {ends_at})
     """)
+}
+
+// A pickup that a permit allowed would otherwise stay on record with no authority behind it.
+fn must_follow_pickups(edit tx: Tx, permit_id: Int, end: Moment) {
+  latest = tx.one<Moment>("""
+    select entry.at from {access.entries()} join {access.permits()} using (child_id, guardian_id)
+    where permit.id = {permit_id} and entry.at >= permit.granted_at and entry.at >= {end}
+    order by entry.at desc limit 1
+    """)
+    else return
+  fail error.conflict(
+    "The guardian picked the child up at {latest}, after that day, and is still authorized. Revoke them, give a later day, or correct that pickup first.",
+    code: "later_pickup",
+  )
 }
 
 // It's a 404 if the guardian isn't authorized, so that a mistyped id can't pass for a revocation.

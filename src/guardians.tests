@@ -1,4 +1,5 @@
 import keys
+import tasks
 import server/scenarios { Reply }
 import server/test_db
 import ./center {
@@ -261,5 +262,75 @@ test "a last day goes by recorded time, so setting the clock back revives nobody
     expect allow("2027-03-04").text_at("code") == "past"
     expect allow("2027-03-05").status() == 204
     expect outcome(ann.release(Kid.ada.id, Adult.ned.id)) == "201"
+  })
+}
+
+test "a last day can't come before a pickup that's on record, until that's corrected" {
+  with_neighbor(_ => {
+    _ = director().put(ned_for_ada, "")
+    when = at(each("00:00", "17:00"), day: 6)
+    expect pick_up(when) == "201"
+    it_is(at("12:00", day: 8))
+    refusal = allow("2027-03-05")
+    expect outcome(refusal) == "later_pickup" and refusal.contains("{when}")
+    expect listed() == "Mae, Ned"
+
+    id = director().get("/children/1/entries").int_at("items.0.id")
+    var lines: List<Line> = [Line { at: when, deed: :pickup(Adult.ned.id), id }]
+    exit = Line { at: when, deed: :unauthorized_exit }
+    expect outcome(story.correct("/children/1", edit lines, copy lines, [exit])) == "201"
+    expect outcome(allow("2027-03-05")) == "204"
+    expect listed() == "Mae"
+  })
+}
+
+test "a pickup on the last day, of another child or by another guardian doesn't hold it back" {
+  with_neighbor(_ => {
+    for path in [ned_for_ada, ned_for_ben] { _ = director().put(path, "") }
+    expect pick_up(at("00:00", day: 6) - 1us) == "201"
+    expect pick_up(at("09:00", day: 8), :ben) == "201"
+    center.begin_new_shifts(1)
+    expect outcome(send("/children/1/arrival", 1)) == "201"
+    expect pick_up(at("10:00", day: 8), by: :mae) == "201"
+    expect outcome(allow("2027-03-05")) == "204"
+  })
+}
+
+test "a last day leaves an earlier authorization, its pickups and its revocation as they were" {
+  with_neighbor(_ => {
+    _ = director().put(ned_for_ada, "")
+    expect pick_up(at("17:00", day: 6)) == "201"
+    _ = director().delete(ned_for_ada)
+    earlier = test_db.rows("select * from permit order by id")
+
+    it_is(at("12:00", day: 8))
+    _ = director().put(ned_for_ada, "")
+    expect outcome(allow("2027-03-05")) == "204"
+    expect listed() == "Mae"
+    expect test_db.rows("select * from permit order by id limit 2") == earlier
+  })
+}
+
+test "of a pickup and a past last day that are sent together, just one is saved" {
+  pickup_is_sent = each(0, 1)
+  with_one_day(ann => {
+    outcomes = tasks.map_index(2, i => {
+      if i == pickup_is_sent { return outcome(ann.release(Kid.ada.id, Adult.ned.id)) }
+      outcome(allow("2027-03-01"))
+    })
+
+    is_here = test_db.rows("select 1 from entry where action = 'pickup'").is_empty()
+    expect outcomes.sorted()
+      == if is_here { ["204", "not_authorized"] } else { ["201", "later_pickup"] }
+  })
+}
+
+test "authorizations that are sent together make one, which one revocation ends" {
+  with_one_day(_ => {
+    it_is(at("08:00", day: 4))
+    expect tasks.map_index(3, _ => allow("2027-03-04").status()) == [204, 204, 204]
+    expect listed() == "Mae, Ned to 2027-03-04"
+    expect director().delete(ned_for_ada).status() == 204
+    expect pick_up(at("17:00", day: 4)) == "not_authorized"
   })
 }
