@@ -40,6 +40,9 @@ type ChildId = Int where 1 <= it <= 5
 // Counts back from the latest entry or moment, and wraps around.
 type Back = Int where 0 <= it <= 7
 
+// A last day, in days from today.
+type DaysAhead = Int where -2 <= it <= 2
+
 // An adult who leaves takes a break, and a child is picked up.
 type Aim = go(RoomId) | leave(GuardianId) | depart | slip_out
 
@@ -48,6 +51,7 @@ type Event =
   | everyone_goes(RoomId)
   | correct(Someone, void: Back?, add: (Back, Aim)?)
   | toggle_guardian(ChildId, GuardianId)
+  | authorize(ChildId, GuardianId, last_day: DaysAhead?)
   | toggle_table
   | toggle_birth_date
   | half_a_shift_passes
@@ -57,12 +61,29 @@ type Event =
 // At most 24 events can't reach April, so each child has at most one more month to complete.
 type Events = List<Event> where it.size <= 24
 
+// Days are counted from March 1. The clocks go forward during day 13.
+fn day_begins(day: Int) -> Moment {
+  center.first_day("00:00:00") + 24h * day - if day > 13 { 1h } else { 0h }
+}
+
+fn date_of(day: Int) -> time.Date {
+  time.Date.of(2027, 3, 1)?.plus_days(day) else panic("it's a date")
+}
+
+data Permit { from: Moment, last_day: Int?, revoked_at: Moment? = none }
+
+fn Permit.covers(self, at: Moment) -> Bool {
+  if @last_day is some(day) and at >= day_begins(day + 1) { return false }
+  if @revoked_at is some(end) and at >= end { return false }
+  @from <= at
+}
+
 data Model {
   records: Map<Someone, List<Line>>,
   moments: List<Moment>,  // There's one before each event, and the last is the present.
+  permits: Map<(Int, Int), List<Permit>> = Map(),  // By child and guardian.
 
-  // When each setting was switched. It's on after an odd number of switches.
-  permits: Map<(Int, Int), List<Moment>> = Map(),
+  // When the table was switched. It's strict after an odd number of switches.
   strict_table: List<Moment> = [],
   is_twin_younger: Bool = false,
 
@@ -77,6 +98,16 @@ fn Model.now(self) -> Moment { @moments[@moments.size - 1] }
 
 // Stands for the time of the event that's being played.
 fn Model.soon(self) -> Moment { @now() + 1us }
+
+fn Model.today(self) -> Int {
+  var day = 0
+  while day_begins(day + 1) <= @now() { day += 1 }
+  day
+}
+
+fn Model.permit_at(self, child_id: Int, guardian_id: Int, at: Moment) -> Permit? {
+  (try @permits.get((child_id, guardian_id))).first_where(permit => permit.covers(at))
+}
 
 fn Model.last_deed(self, one: Someone, at: Moment) -> Deed {
   @records[one].last_where(line => line.at <= at)?.deed else :departure
@@ -124,7 +155,7 @@ fn Model.is_short(self, room_id: Int, at: Moment) -> Bool {
 
 fn Model.is_authorized(self, one: Someone, line: Line) -> Bool {
   :pickup(guardian_id) = line.deed else return true
-  is_on(@permits.get((one.id, guardian_id)) else [], line.at)
+  @permit_at(one.id, guardian_id, line.at) is not none
 }
 
 fn deed_for(one: Someone, last: Deed, aim: Aim) -> Deed {
@@ -231,10 +262,36 @@ fn Model.correct(edit self, one: Someone, to_void: Back?, to_add: (Back, Aim)?) 
 fn Model.toggle_guardian(edit self, child_id: Int, guardian_id: Int) {
   soon = @soon()
   path = "/children/{child_id}/guardians/{guardian_id}"
-  edit switches = @permits.get_or_insert((child_id, guardian_id), [])
-  switches.push(soon)
-  reply = if is_on(switches, soon) { director().put(path, "") } else { director().delete(path) }
-  expect reply.status() == 204
+  edit permits = @permits.get_or_insert((child_id, guardian_id), [])
+  if edit permits.first_where(permit => permit.covers(soon)) is some(current) {
+    current.revoked_at = soon
+    expect director().delete(path).status() == 204
+  } else {
+    permits.push(Permit { from: soon, last_day: none })
+    expect director().delete(path).status() == 404
+    expect director().put(path, "").status() == 204
+  }
+}
+
+fn Model.authorize(edit self, child_id: Int, guardian_id: Int, ahead: DaysAhead?) {
+  (soon, last_day) = (@soon(), ahead.map(days => @today() + days))
+  body = json.object().put("last_day", last_day.map(day => date_of(day))).finish()
+  reply = director().put("/children/{child_id}/guardians/{guardian_id}", body)
+
+  var next = copy self
+  edit permits = next.permits.get_or_insert((child_id, guardian_id), [])
+  if edit permits.first_where(permit => permit.covers(soon)) is some(current) {
+    current.last_day = last_day
+  } else if ahead is some(days) and days < 0 {
+    expect reply.status() == 400 and reply.text_at("code") == "past"
+    return
+  } else {
+    permits.push(Permit { from: soon, last_day })
+  }
+
+  keeps_pickups = @records.all((one, lines) => lines.all(line => next.is_authorized(one, line)))
+  expect outcome(reply) == if keeps_pickups { "204" } else { "later_pickup" }
+  if keeps_pickups { @permits = next.permits }
 }
 
 // Each adult who is overdue in a room signs out, and in again.
@@ -254,6 +311,7 @@ fn Model.play(edit self, event: Event) {
     :everyone_goes(room_id) => @everyone_goes(room_id)
     :correct(one, void, add) => @correct(one, void, add)
     :toggle_guardian(child_id, guardian_id) => @toggle_guardian(child_id, guardian_id)
+    :authorize(child_id, guardian_id, last_day) => @authorize(child_id, guardian_id, last_day)
     :toggle_table => {
       @strict_table.push(@soon())
       is_strict = is_on(@strict_table, @soon())
@@ -300,6 +358,18 @@ fn Model.expect_shortages(self, reply: Reply) {
   listed =
     List.filled_by(reply.int_at("shortages.size"), i => reply.int_at("shortages.{i}.room_id"))
   expect listed == [1, 2].filter(room_id => @is_short(room_id, @soon()))
+}
+
+data Listed is json.Json { id: Int, last_day: time.Date? }
+
+fn Model.expect_guardians(self, child_id: Int) {
+  expected = [1, 2, 3, 4].filter_map(id => {
+    permit = try @permit_at(child_id, id, @now())
+    some(Listed { id, last_day: permit.last_day.map(day => date_of(day)) })
+  })
+
+  reply = director().get("/children/{child_id}/guardians")
+  expect json.decode<List<Listed>>(reply.json_at("items")) == expected
 }
 
 fn Model.expect_history(self, room_id: Int, at: Moment) {
@@ -492,6 +562,7 @@ fn play_all(events: [Event]) {
     }
 
     model.expect_reports()
+    for child_id in 1..=5 { model.expect_guardians(child_id) }
   })
 }
 
@@ -567,5 +638,27 @@ test "the service agrees with the model about a child who is taken without autho
     :correct(:baby, void: 1, add: none),  // Without the exit, she would have arrived twice.
     :correct(:baby, void: none, add: (0, :slip_out)),
     :step(:ann, :depart),
+  ])
+}
+
+test "the service agrees with the model as last days pass, and are moved" {
+  play_all([
+    :authorize(1, 3, last_day: -1),  // Refused, as it's past.
+    :authorize(1, 3, last_day: 0),
+    :authorize(2, 3, last_day: 0),
+    :authorize(2, 3, last_day: none),
+    :authorize(3, 1, last_day: 2),
+    :hours_pass,
+    :hours_pass,
+    :step(:baby, :leave(3)),  // Refused, as it's now the next day.
+    :step(:toddler, :leave(3)),
+    :authorize(2, 3, last_day: -1),  // Refused, because of that pickup.
+    :correct(:toddler, void: 0, add: none),
+    :authorize(2, 3, last_day: -1),
+    :correct(:toddler, void: none, add: (3, :leave(3))),  // It can't be put back.
+    :toggle_guardian(1, 3),
+    :correct(:baby, void: none, add: (2, :leave(3))),  // That's between two authorizations.
+    :step(:baby, :leave(3)),
+    :authorize(1, 3, last_day: 0),
   ])
 }
