@@ -360,3 +360,35 @@ test "entries from before adults could be overdue are judged by that rule, and c
     },
   )
 }
+
+// Mae is authorized for Ben, and Lee was for an hour.
+const old_permits: Sql = """
+  insert into guardian (name) values ('Mae'), ('Lee');
+  insert into permit (child_id, guardian_id, granted_at, granted_by)
+  select 1, guardian.id, last_turn_at, 1 from desk, guardian
+  """
+
+const old_revocation: Sql = """
+  update desk set last_turn_at = '2027-02-28T15:00:00Z';
+  update permit set revoked_at = '2027-02-28T15:00:00Z', revoked_by = 1 where guardian_id = 2
+  """
+
+test "an authorization from before there were last days has none, and can be given one" {
+  old_steps = Migrations.steps[..34]  // The last of these is validate_child_actions.
+  test_db.run(
+    main.main,
+    old_steps,
+    settings: ["TIME_ZONE=America/Chicago"],
+    inserts: [old_rows, old_permits, old_revocation],
+    () => {
+      move_clock(24h * 365)
+      expect director().get("/children/1/guardians").json_at("items")
+        == `[{"id":1,"name":"Mae","last_day":null}]`
+      expect center.outcome(director().post("/children/1/pickup", `{"guardian_id":2}`))
+        == "not_authorized"
+      expect director().post("/children/1/pickup", `{"guardian_id":1}`).status() == 201
+      expect director().put("/children/1/guardians/1", `{"last_day":"2028-03-01"}`).status() == 204
+      expect director().get("/children/1/guardians").text_at("items.0.last_day") == "2028-03-01"
+    },
+  )
+}

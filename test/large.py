@@ -79,3 +79,25 @@ with running() as server:
         assert len(timed("a month's lapses", "GET", f"/lapses?{month}")["lapses"]) == (back == 0)
         attendance = timed("a month's attendance", "GET", f"/attendance?{month}")
         assert [len(attendance[key]) for key in ["children", "staff"]] == [0 if back else CHILDREN, 401]
+
+    # Each of 250 neighbors has had a one-day authorization for child 1 on every day of the past.
+    # They're written behind the rules, since no permit can be backdated.
+    subprocess.run(["psql", "-q", "-v", "ON_ERROR_STOP=1", os.environ["DATABASE_URL"]], check=True, text=True, input=f"""
+        insert into guardian (name) select repeat('n', 200) from generate_series(1, 250);
+        alter table permit disable trigger user;
+        insert into permit (child_id, guardian_id, granted_at, granted_by, last_day, ends_at)
+          select 1, id, current_date - day, 1, current_date - day, current_date - day + 1
+          from guardian, generate_series(1, {DAYS}) day;
+        alter table permit enable trigger user;
+        analyze guardian, permit
+        """)
+    tomorrow = {"last_day": ago(days=-1)[:10]}
+    for guardian in range(1, 250):
+        server.must("PUT", f"/children/1/guardians/{guardian}", tomorrow)
+    timed("an authorization", "PUT", "/children/1/guardians/250")
+    timed("a new last day", "PUT", "/children/1/guardians/250", tomorrow)
+    page = timed("a page of guardians", "GET", "/children/1/guardians")
+    listed = page["items"] + server.must("GET", f"/children/1/guardians?after={page['next']}")["items"]
+    assert listed == [{"id": guardian, "name": "n" * 200, **tomorrow} for guardian in range(1, 251)]
+    timed("a pickup", "POST", "/children/1/pickup", {"guardian_id": 250})
+    timed("a revocation", "DELETE", "/children/1/guardians/250")
