@@ -13,11 +13,11 @@ http://127.0.0.1:8080 on a development database:
     stet run
 
 DIRECTOR_TOKEN signs in the first director, who is staff member 1. TIME_ZONE says at which midnight
-children grow older. In production, also set DATABASE_URL, and HOST, PORT and HOSTS (the names that
-it answers to) as needed. Several copies can share one database. Keep their clocks right (see
-Limits), and kill a copy that stops answering `/healthz`, since each write that it had begun holds
-up everyone else's for three seconds. Stop older builds when you upgrade, since they count overdue
-adults and can't read an unauthorized exit.
+children grow older and authorizations end. In production, also set DATABASE_URL, and HOST, PORT and
+HOSTS (the names that it answers to) as needed. Several copies can share one database. Keep their
+clocks right (see Limits), and kill a copy that stops answering `/healthz`, since each write that it
+had begun holds up everyone else's for three seconds. Stop older builds when you upgrade, since they
+list guardians whose last day is over, and can no longer authorize anyone. They won't start again.
 
 With the same DIRECTOR_TOKEN in another shell:
 
@@ -49,7 +49,7 @@ Any teacher or director may call these. A teacher records any child's steps, but
 | `POST /moves` | `{children: [{id, room_id}], staff: [{id, room_id}]}`. All move together, or nobody does |
 | `GET /rooms/:id` | Its `children`, `adults` and `overdue` adults now, and its ratio |
 | `GET /shortages` | The rooms that lack adults now |
-| `GET /children/:id/guardians` | Who may pick the child up now |
+| `GET /children/:id/guardians` | Who may pick the child up now, as `{id, name, last_day}`. The last is null if there's none |
 | `GET /me`, `/ratios`, `/rooms`, `/staff`, `/children`, `/guardians` | The caller, the table in force, and the lists |
 
 Only a director may call these.
@@ -62,7 +62,7 @@ Only a director may call these.
 | `POST /staff` | `{name, role}`, where the role is `teacher` or `director` |
 | `PATCH /rooms/:id`, `/guardians/:id`, `/children/:id`, `/staff/:id` | `{name}` |
 | `POST`, `DELETE /staff/:id/token` | Replaces or revokes their token |
-| `PUT`, `DELETE /children/:id/guardians/:guardian_id` | Authorizes the guardian, or revokes that |
+| `PUT`, `DELETE /children/:id/guardians/:guardian_id` | Authorizes the guardian, or revokes that. A `PUT` may have `{last_day}` (below) |
 | `GET /rooms/:id/history?at=TIME` | Who was in it then, and the ratio that applied. Send an RFC 3339 time, with `%2B` for a plus |
 | `GET /rooms/:id/log`, `/lapses`, `/attendance` | Reports for an inspector (below). Each takes `?from=DATE&to=DATE` |
 | `GET /children/:id/entries`, `/staff/:id/entries` | Their entries, newest first, with the voided ones |
@@ -79,6 +79,26 @@ A refused step gets 409, with the reason in `error` and one of these in `code`: 
 is overdue), or `out_of_place` (the step can't start from where the person is). A correction never
 gets `shift_over`, but can get `same_moment`, `no_such_entry` or `before_birth`. NOTES.md has the
 finer rules.
+
+## An authorization with a last day
+
+This lets a neighbor pick Ada up today only:
+
+    today=$(TZ=America/Chicago date +%F)
+    call POST /guardians '{"name": "Ned"}'
+    call PUT /children/1/guardians/2 "{\"last_day\": \"$today\"}"
+    call GET /children/1/guardians                    # Mae with a null last_day, and Ned with today
+
+It lasts through that day in the center's time zone, and ends at the first moment of the next. From
+then on it's like a revoked one: a pickup at or after its end gets 409 `not_authorized`, even in a
+correction, the guardian leaves the child's list, and revoking gets 404. With no body, or a missing
+or null `last_day`, it has no end. A malformed date or an unknown field gets 400.
+
+- If the guardian is authorized now, the request replaces the last day, or removes it if it has none.
+  The new day may have passed already. But if this authorization has allowed a pickup since that day,
+  the request gets 409 `later_pickup`, and **the guardian stays authorized.** Revoke them, give a later
+  day, or correct that pickup first, as to an `unauthorized_exit`.
+- Otherwise it authorizes them from this moment, and a `last_day` before today gets 400 `past`.
 
 ## Reports for an inspector
 
@@ -143,7 +163,8 @@ child is away, and may arrive again. It's listed under its own name, and can be 
 - Recorded time never runs backward. After a write while a clock was far ahead, new entries keep that
   time until the clock catches up. The history misses those days, and no route can undo that. The 14
   hours go by recorded time too: whoever was signed in is overdue at once, and whoever signs in
-  afterward can't become overdue until the clock catches up.
+  afterward can't become overdue until the clock catches up. So do last days: one that's over by
+  recorded time has ended, and can't be given to a new authorization.
 - A report doesn't wait for a step that's still being saved. So the last moments of one that runs to
   the present may read differently afterward, as the history's may.
 - A month's report for 10 rooms, 150 children and 30 adults takes 0.1 to 0.2 seconds after three years
@@ -184,6 +205,9 @@ correction leaves an entry before the birth.
 aren't away and it was 14 hours or more before. Finding that arrival, using the answer for each adult
 whom the query found, and a report's lists are only tested.
 
+**Proved of a last day** in the years 1 to 9997: its end is the first moment at which the center's
+date is later. Saving that end, and holding pickups, lists and revocations to it, are only tested.
+
 **Proved of a correction,** given the entries around it: the check passes exactly when each entry is
 later than the one before, and can start from where that left the person. Finding those entries and
 acting on the check are only tested, against a judge of the person's whole record.
@@ -204,9 +228,12 @@ a stretch's lists and ratio, the period, the lapses' order and `seconds`, and al
   saved entries, leaves out overdue adults, and trusts the service for the center's date. A step that
   an older build saved has none, so there a child may count as a day older. A correction's entries
   and an overdue adult's steps are exempt.
-- A pickup names a guardian who was authorized for that child at its time.
+- A pickup that's in force names a guardian who was authorized for that child at its time.
 - An unauthorized exit is a child's, belongs to a correction, and names no guardian.
-- An authorization is never deleted or changed, apart from being revoked once, after its pickups.
+- An authorization is never deleted. Until it ends or is revoked, it can get another last day or be
+  revoked, but neither may leave out a pickup that it allowed and that's still in force. Nothing else
+  about it changes. The database trusts the service for the moment at which a last day ends.
+- A guardian has at most one authorization for a child at a time.
 - A step, an authorization, a revocation and a ratio table are dated by the latest turn, and turns
   never run backward.
 - Nobody has two entries in force for one moment, so nobody is in two rooms.
@@ -214,13 +241,14 @@ a stretch's lists and ratio, the period, the lapses' order and `seconds`, and al
 
 **Only tested:**
 - The answers about the past, and the whole service against a plain model of the spec, with
-  corrections, departures, overdue adults, unauthorized exits, birthdays and crashes.
+  corrections, departures, overdue adults, unauthorized exits, last days, birthdays and crashes.
 - That an inspector's three reports agree with the history and with that model.
 - That a report has a simultaneous group move or correction whole or not at all, writes nothing, and
   holds up no step, even when 40 are stalled at once.
 - That simultaneous requests take turns, even across two copies of the server, and that a pickup
   that's sent again after a crash or a lost reply is saved once.
 - That a change which waits for its turn is dated after that wait.
-- That a revocation reaches just the child and the guardian that it names.
+- That a revocation or a last day reaches just the child and the guardian that it names, and that
+  authorizations from before there were last days have none.
 - Who may call each route, that a teacher can't learn a correction's reason, and that no token is
   stored.
