@@ -172,56 +172,56 @@ child is away, and may arrive again. It's listed under its own name, and can be 
 
 ## What's proved, and what isn't
 
-**Proved,** given the table, each person's age and place, and which adults are overdue:
-- After approved steps, a room that an adult who counts left or a child entered has enough adults,
-  and no room that had enough becomes short. Steps that can start from where each person is are
-  refused only if such a room would lack adults, or for `shift_over`.
-- An overdue adult is in no room's count. Their departure is always approved, and steps are refused
-  with `shift_over` exactly when they include any other of theirs.
+The proofs cover the decisions below, given the facts that each is handed. **The work around a
+decision is only tested:** turning a request into steps, finding the facts in the database, saving
+the right row, and putting the answer into a reply. So is the rule that a child leaves only with an
+authorized guardian. The database checks that rule and the ratios again (below).
+
+**Proved of the ratio check,** given the table, each person's age and place, and who is overdue:
+- After steps that it approves, a room has enough adults if a child entered it or an adult who counts
+  left it. No room that had enough becomes short.
+- It refuses steps only if such a room would lack adults or have no ratio, a step can't start from
+  where the person is, or an overdue adult does anything but depart. That the desk refuses nothing
+  else without cause is only tested.
+- An overdue adult is in no room's count. Their departure is always approved, and any other step of
+  theirs is refused as `shift_over`.
 - A refusal for the ratio is about a room that really would lack adults, and has the numbers that it
-  would have. `adults_needed` is the fewest adults who would be enough. Putting that into words is
-  only tested.
+  would have. `adults_needed` is the fewest adults who would be enough.
 - The youngest child sets a room's limit, by the band for their age. A room counts as covered exactly
   when every child in it is within the ratio for their own age.
 - No approved step takes a child out of the rooms but a pickup, and nobody arrives while in a room.
 
-**Proved of every route,** up to the SQL statements, which a proof can't see into:
-- Apart from a correction's, an entry is sent to the database only for a step that was asked for and
-  approved. A request's approved steps are all sent before it succeeds.
-- Those steps were judged with everyone whom the query found in the rooms, and by the table that was
-  read. Both were read for the moment of the turn, after it was taken in the same transaction.
-- A teacher records no other adult's steps. That sign-in finds the right teacher is only tested.
-
-That the query gives nobody twice is checked on every step. That it leaves nobody out, and where it
-puts each person, are only tested. But the database counts again (below), and refuses a step that
-would leave a room short.
+**Proved of every step at the desk:**
+- No route can skip the ratio check, apart from a correction. A request succeeds only after each of
+  its steps was approved and handed over to be saved.
+- A step is judged by the table and by everyone who was found in the rooms, both read after it took
+  its turn. That this finds everyone, and that a turn holds other changes off, are only tested. That
+  nobody was found twice is checked on every step.
+- A teacher records no other adult's steps, given who is signed in and their role.
 
 **Proved of an age,** given the center's date, from the day of birth on: it's the whole months since
-birth, a month that lacks the day of birth ends on the 1st of the next, and it's no less on a later
-date. Finding that date is only tested, including after the clock has been wrong. So is that no
-correction leaves an entry before the birth.
+birth, and it's no less on a later date. If a month lacks the day of birth, the child grows older on
+the 1st of the next. Finding that date is only tested, including after the clock has been wrong.
 
 **Proved of an adult,** given their place and their latest arrival: they're overdue exactly when they
-aren't away and it was 14 hours or more before. Finding that arrival, using the answer for each adult
-whom the query found, and a report's lists are only tested.
+aren't away and that arrival was 14 hours or more before.
 
 **Proved of a last day** in the years 1 to 9997: its end is the first moment at which the center's
-date is later. Saving that end, and holding pickups, lists and revocations to it, are only tested.
+date is later. That pickups, lists and revocations keep to that end is only tested.
 
-**Proved of a correction,** given the entries around it: the check passes exactly when each entry is
-later than the one before, and can start from where that left the person. Finding those entries and
-acting on the check are only tested, against a judge of the person's whole record.
+**Proved of a correction,** given the entries around it: the check of their order passes exactly when
+each entry is later than the one before, and can start from where that left the person. That a
+correction is refused if it fails this, or if it leaves an entry before the birth, is only tested.
 
-**Proved of the log and the lapses,** given who was in which room for which times, and the period's
-dates and tables:
-- A room's stretches cover the period in order. None is empty, and each differs from the one before.
-- No change is missed, however brief. At every moment of a stretch, working the room out afresh would
-  give that stretch's lists and ratio.
-- The lapses are exactly the log's uncovered times, and none is empty or split in two.
-  `adults_missing` is the most that any of its stretches lacked, or null if one had no ratio.
+**Proved of one room's log and lapses,** given who was in it for which times:
+- Its stretches cover the period in order. None is empty, and each differs from the one before.
+- No change is missed, however brief: at every moment, a stretch says what working the room out
+  afresh would say. That working-out is only tested, including which table and which ages apply.
+- Its lapses are exactly its log's uncovered times, and none is empty or split in two.
+  `adults_missing` is the most that the room lacked in that time, or null if it ever had no ratio.
 
-Finding those times, dates and tables is only tested. So are turning the people who are present into
-a stretch's lists and ratio, the period, the lapses' order and `seconds`, and all of the attendance.
+That `/lapses` and `/shortages` leave out no room is only tested. So are a report's period, the
+lapses' order and `seconds`, and all of the attendance.
 
 **Checked by the database on every write:**
 - A step leaves enough adults in each room that a child entered or an adult left. It counts from the
