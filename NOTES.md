@@ -1,11 +1,5 @@
 # Notes
 
-## Open questions about the spec
-- **What if a guardian has picked the child up since the last day that the director now gives?** Here
-  that day is refused with 409 `later_pickup`, since by rule 3 nothing unauthorized may read as a
-  pickup. The guardian stays authorized until she revokes them, gives a day no earlier than that
-  pickup's, or corrects the pickup and sends the day again.
-
 ## Rules that must always hold
 1. No break, move, arrival or end of a shift leaves a room short of adults, even when requests come
    together. The refusal says why. An overdue adult's departure takes nobody from the count.
@@ -68,6 +62,8 @@
   authorized at its time. That's an `unauthorized_exit`.
 - An authorization that has ended is never changed. Authorizing the guardian again leaves the time
   between unauthorized, and the new one's last day doesn't shorten an earlier one.
+- A last day that's before a pickup which the authorization allowed gets 409 `later_pickup`, since
+  nothing unauthorized may read as a pickup. The guardian stays authorized.
 - A last day may be moved to before its authorization began. That one is kept, and covers no moment.
 - Whether a last day is over, or `past`, goes by recorded time. Its end is fixed when it's set, so a
   later change of TIME_ZONE doesn't move it.
