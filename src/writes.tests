@@ -1,6 +1,7 @@
 // What holds for every write, whichever route it's for.
 import keys
-import server/scenarios { Reply, TestClient, kill, start }
+import server/scenarios { Reply, TestClient, kill, move_clock, start }
+import server/test_db
 import ./center { at, director, ids_in, it_is, moment, outcome, send }
 
 with scenarios
@@ -21,6 +22,72 @@ fn with_ada(day: Int, scene: fn(center.OpenCenter)) {
 }
 
 fn adas_guardians() -> List<Int> { ids_in(director().get("/children/1/guardians"), "items") }
+
+data Write { route: Text, path: Text, body: Text }
+
+fn Write.method(self) -> Str { @route.cut(' ').0 }
+fn Write.key(self) -> Text { @route.replace(" ", "") }
+
+fn Write.send(self, client: TestClient = director()) -> Reply {
+  client.call(@method(), @path, @body)
+}
+
+// A request to each route that writes. They all work, if they're sent in order after `with_ada(2)`.
+fn every_write() -> List<Write> {
+  (ducks, bears, name) = (center.to_room(1), center.to_room(2), `{"name":"Cy"}`)
+  rows: List<(Str, Str, Str)> = [
+    ("PUT /ratios", "", `{"bands":[{"from_months":0,"children_per_adult":4}]}`),
+    ("POST /rooms", "", `{"name":"Hall"}`),
+    ("POST /guardians", "", name),
+    ("POST /children", "", `{"name":"Ben","born_on":"2026-06-01"}`),
+    ("POST /staff", "", `{"name":"Di","role":"teacher"}`),
+    ("PATCH /rooms/:id", "3", name),
+    ("PATCH /guardians/:id", "2", name),
+    ("PATCH /children/:id", "2", name),
+    ("PATCH /staff/:id", "4", name),
+    ("POST /staff/:id/token", "4", ""),
+    ("DELETE /staff/:id/token", "4", ""),
+    ("PUT /children/:child_id/guardians/:guardian_id", "2", `{"last_day":"2027-03-09"}`),
+    ("POST /staff/:id/arrival", "4", ducks),
+    ("POST /staff/:id/move", "4", bears),
+    ("POST /staff/:id/break_start", "4", ""),
+    ("POST /staff/:id/break_end", "4", ducks),
+    ("POST /children/:id/arrival", "2", ducks),
+    ("POST /children/:id/move", "2", bears),
+    ("POST /moves", "", `{"children":[{"id":2,"room_id":1}],"staff":[{"id":4,"room_id":2}]}`),
+    ("POST /children/:id/pickup", "2", `{"guardian_id":2}`),
+    ("POST /staff/:id/departure", "4", ""),
+    ("DELETE /children/:child_id/guardians/:guardian_id", "2", ""),
+    ("POST /children/:id/corrections", "1", `{"reason":"Never came","void":[3]}`),
+    (
+      "POST /staff/:id/corrections",
+      "1",
+      `{"reason":"Forgot","add":[{"at":"2027-03-02T13:00:00Z","action":"arrival","room_id":1}]}`,
+    ),
+    ("POST /children/:id/birth_date", "2", `{"reason":"Typo","born_on":"2026-06-02"}`),
+  ]
+
+  rows.map(((route, id, body)) => {
+    pattern = route.cut(' ').1 else panic("a route has a path")
+    Write { route, path: scenarios.fill_in_path(pattern, [id])[0], body }
+  })
+}
+
+test "the tests of every write leave out no route" {
+  center.with_server(() => {
+    served = scenarios.served_routes().filter(((method, _)) => method != "GET")
+    expect served.map(((method, pattern)) => "{method} {pattern}").sorted()
+      == every_write().map(write => write.route).sorted()
+  })
+}
+
+// Every row but those of the idempotency keys, which come and go by themselves.
+fn all_rows() -> List<List<Text?>> {
+  test_db.rows("""
+    select table_to_xml(tablename::regclass, true, false, '')::text from pg_tables
+    where schemaname = 'public' and tablename <> 'acted_once' order by tablename
+    """)
+}
 
 // ## Repeats
 
@@ -67,5 +134,33 @@ test "a late repeat of a pickup doesn't sign out a child who has come back" {
     expect monday.status() == 201 and monday.body == friday.body
     expect ids_in(director().get("/rooms/{open.ducks}"), "children") == [1]
     expect outcome(ann.release(1, 2)) == "key_reused"
+  })
+}
+
+type Hours = Int where 0 <= it <= 720
+
+test "any write that's repeated within 30 days gets its first reply, and changes nothing" (
+  hours: Hours,
+  restarts: Bool,
+) {
+  set_time_limit(5m)
+  with_ada(2, _ => {
+    // A token is never stored, so a repeat of that route makes another.
+    keyed = every_write().filter(write => write.route != "POST /staff/:id/token")
+    replies = keyed.map(write => write.send(under(write.key())))
+    expect replies.all(reply => reply.status() < 300)
+    saved = all_rows()
+
+    // A day may have 25 hours.
+    for pause in [1h * hours, 1h * (721 - hours)] {
+      move_clock(pause)
+      if restarts { restart() }
+      for i, write in keyed {
+        again = write.send(under(write.key()))
+        expect (again.status(), again.body) == (replies[i].status(), replies[i].body)
+      }
+
+      expect all_rows() == saved
+    }
   })
 }
