@@ -70,9 +70,12 @@ Only a director may call these.
 | `POST /children/:id/birth_date` | `{reason, born_on}` |
 | `GET /corrections` | Who made each correction, when and why |
 
-A list has `items` and, if there are more, a `next` to send back as `?after=`. A write that's sent
-again with the same `idempotency-key` header is done once, apart from replacing a token.
-`GET /healthz` needs no token.
+A list has `items` and, if there are more, a `next` to send back as `?after=`. `GET /healthz` needs no
+token.
+
+A write that the same person sends again within 30 days, with the same `idempotency-key` header, is
+done once and gets its first reply. Replacing a token is the exception. Another request under that key
+gets 409 `key_reused`. The key is forgotten after 31 days, and a repeat is then done again.
 
 A refused step gets 409, with the reason in `error` and one of these in `code`: `short_of_adults`,
 `no_ratio` (the table has no band for a child that young), `not_authorized`, `shift_over` (the adult
@@ -165,6 +168,8 @@ child is away, and may arrive again. It's listed under its own name, and can be 
   hours go by recorded time too: whoever was signed in is overdue at once, and whoever signs in
   afterward can't become overdue until the clock catches up. So do last days: one that's over by
   recorded time has ended, and can't be given to a new authorization.
+- A key's days go by the database's clock, so setting that forward ends them early. A key that was
+  used before the upgrade to 30 days lasts 24 hours.
 - A report doesn't wait for a step that's still being saved. So the last moments of one that runs to
   the present may read differently afterward, as the history's may.
 - A month's report for 10 rooms, 150 children and 30 adults takes 0.1 to 0.2 seconds after three years
@@ -247,6 +252,8 @@ lapses' order and `seconds`, and all of the attendance.
   holds up no step, even when 40 are stalled at once.
 - That simultaneous requests take turns, even across two copies of the server, and that a pickup
   that's sent again after a crash or a lost reply is saved once.
+- That each write which is repeated under its key within 30 days gets its first reply, and changes
+  nothing.
 - That a change which waits for its turn is dated after that wait.
 - That a revocation or a last day reaches just the child and the guardian that it names, and that
   authorizations from before there were last days have none.

@@ -280,6 +280,19 @@ pub Migrations is db.Schema {
         """,
     ),
     db.step("drop_one_open_permit", "drop index concurrently if exists one_open_permit"),
+    // The library gives an idempotency key 24 hours, and has no setting for that. The 31st day is to
+    // spare, since 30 days at the center may be an hour longer than 720.
+    db.step(
+      "keep_keys_for_31_days",
+      """
+        create function keep_key() returns trigger language plpgsql as $$
+        begin
+          new.until_ms := floor(extract(epoch from new.at + interval '744 hours') * 1000);
+          return new;
+        end $$;
+        create trigger keep_key before insert on acted_once for each row execute function keep_key()
+        """,
+    ),
   ]
 }
 

@@ -164,3 +164,14 @@ test "any write that's repeated within 30 days gets its first reply, and changes
     }
   })
 }
+
+test "a key is forgotten after 31 days, and can then be used for as long again" {
+  center.with_server(() => {
+    ids = [0h, 743h, 2h, 743h, 2h].map(pause => {
+      move_clock(pause)
+      under("k").post("/guardians", `{"name":"Mae"}`).int_at("id")
+    })
+
+    expect ids == [1, 1, 2, 2, 3]
+  })
+}
