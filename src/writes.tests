@@ -175,3 +175,28 @@ test "a key is forgotten after 31 days, and can then be used for as long again" 
     expect ids == [1, 1, 2, 2, 3]
   })
 }
+
+// ## Input that would be ignored
+
+test "a last day in the address is refused, and neither authorizes nor removes a last day" {
+  with_ada(2, _ => {
+    misplaced = "{ned_for_ada}?last_day=2027-03-02"
+    expect director().put(misplaced, "").status() == 400
+    expect adas_guardians() == [1]
+
+    expect director().put(ned_for_ada, `{"last_day":"2027-03-02"}`).status() == 204
+    expect director().put(misplaced, "").status() == 400
+    expect director().get("/children/1/guardians").text_at("items.1.last_day") == "2027-03-02"
+  })
+}
+
+test "a time in a move's address is refused, and a read still takes a query" {
+  with_ada(2, open => {
+    path = "/staff/{open.bo.id}/move?at=2027-03-02T12:00:00Z"
+    expect open.bo.client.post(path, center.to_room(open.ducks)).status() == 400
+    expect ids_in(director().get("/rooms/{open.bears}"), "adults") == [open.bo.id]
+
+    _ = center.add_child("Ben", center.baby)
+    expect ids_in(director().get("/children?limit=1"), "items") == [1]
+  })
+}
