@@ -200,3 +200,34 @@ test "a time in a move's address is refused, and a read still takes a query" {
     expect ids_in(director().get("/children?limit=1"), "items") == [1]
   })
 }
+
+// Sends each write in all of its spoiled forms, and then as it should be.
+fn expect_refusals(spoil: fn(Write) -> List<Write>) {
+  with_ada(2, _ => {
+    for write in every_write() {
+      saved = all_rows()
+      for spoiled in spoil(write) {
+        refusal = spoiled.send(under(write.key()))
+        expect (spoiled, refusal.status()) == (spoiled, 400)
+        expect not refusal.text_at("error").is_empty()
+      }
+
+      expect all_rows() == saved
+      expect write.send(under(write.key())).status() < 300
+    }
+  })
+}
+
+type Word = Text where 1 <= it.size <= 20
+
+test "any write with something after a ? is refused with a reason, and changes nothing" (
+  word: Word,
+) {
+  set_time_limit(5m)
+  part = word.percent_encode()
+  queries: List<Text> = [part, "{part}=", "={part}", "limit={part}", "&", "?"]
+  expect_refusals(write => queries.map(query => Write {
+    ..copy write,
+    path: "{write.path}?{query}",
+  }))
+}
