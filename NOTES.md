@@ -25,6 +25,8 @@
 12. A last day reaches only the child and the guardian that it names. Authorizations from before
     there were last days have none.
 13. A write that's repeated under its key within 30 days is done once. Replacing a token takes no key.
+14. No write succeeds while ignoring something after a `?`. A refused one says why, and changes
+    nothing.
 
 ## Other rules
 - An arrival at a full room is refused, like a move. Bring in another adult or choose another room.
@@ -77,6 +79,8 @@
 - A visit that's still open is `corrected` by a voided entry of any time from its arrival on. A
   corrected birth date marks no visit.
 - A repeat doesn't make its key last longer, and a refused write uses up no key.
+- A write with something after a `?` gets its 400 before its route or its caller is checked. A `?`
+  with nothing after it is allowed.
 - People and rooms are never deleted, and a role never changes.
 - A name has up to 200 characters, a reason up to 2,000, a request's body up to 64 KiB, and a page
   up to 200 items. No two rooms have the same name.

@@ -77,6 +77,8 @@ A write that the same person sends again within 30 days, with the same `idempote
 done once and gets its first reply. Replacing a token is the exception. Another request under that key
 gets 409 `key_reused`. The key is forgotten after 31 days, and a repeat is then done again.
 
+A `POST`, `PUT`, `PATCH` or `DELETE` with anything after a `?` in its address gets 400.
+
 A refused step gets 409, with the reason in `error` and one of these in `code`: `short_of_adults`,
 `no_ratio` (the table has no band for a child that young), `not_authorized`, `shift_over` (the adult
 is overdue), or `out_of_place` (the step can't start from where the person is). A correction never

@@ -280,8 +280,8 @@ pub Migrations is db.Schema {
         """,
     ),
     db.step("drop_one_open_permit", "drop index concurrently if exists one_open_permit"),
-    // The library gives an idempotency key 24 hours, and has no setting for that. The 31st day is to
-    // spare, since 30 days at the center may be an hour longer than 720.
+    // The library gives an idempotency key 24 hours, and has no setting for that. The 31st day is
+    // to spare, since 30 days at the center may be an hour longer than 720.
     db.step(
       "keep_keys_for_31_days",
       """

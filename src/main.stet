@@ -22,6 +22,7 @@ import ./reports
 import ./inspection
 import ./corrections
 import ./staff
+import ./writes
 
 // Whichever route saves steps, their plan was made for everyone who was found in the rooms, and by
 // the table in force, both as of this transaction's turn.
@@ -84,6 +85,7 @@ pub fn main() {
         request => access.sign_in(request, director_token),
         http.json_errors,
         add_routes,
+        order: writes.QueryFirst {},
       )
     }
   })

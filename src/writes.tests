@@ -196,6 +196,8 @@ test "a time in a move's address is refused, and a read still takes a query" {
     expect open.bo.client.post(path, center.to_room(open.ducks)).status() == 400
     expect ids_in(director().get("/rooms/{open.bears}"), "adults") == [open.bo.id]
 
+    expect outcome(send("/staff/{open.bo.id}/move?", open.ducks)) == "201"
+
     _ = center.add_child("Ben", center.baby)
     expect ids_in(director().get("/children?limit=1"), "items") == [1]
   })
