@@ -11,10 +11,11 @@ def sql(statements):
     return subprocess.check_output(psql, text=True, input=f"set client_min_messages = error; {statements}").strip()
 
 
-def load(children, adults):
-    """Each year has its own children, and each adult takes three breaks a day. A correction added it all.
+def load(children, adults, as_steps=False):
+    """Each year has its own children, and each adult takes three breaks a day.
 
-    The database's checks are off, as they'd take minutes.
+    The entries are a correction's, or else look like the desk's own. The database's checks are off,
+    as they'd take minutes.
     """
     no_keys = ", ".join(
         f"drop constraint entry_{column}_fkey"
@@ -29,7 +30,8 @@ def load(children, adults):
         select setseed(0);
         insert into entry (child_id, staff_id, action, room_id, guardian_id, at, recorded_by, added_in)
           select c, s, action, case when action in ('arrival', 'break_end') then coalesce(c, s) % 10 + 1 end,
-            case when action = 'pickup' then 1 end, day + (hour + random()) * interval '1 hour' as at, 1, 1
+            case when action = 'pickup' then 1 end, day + (hour + random()) * interval '1 hour' as at,
+            1, {'null' if as_steps else 1}
           from generate_series(timestamptz '2023-12-01Z', '2026-12-31Z', '24 hours') day join (
             select id, null::bigint, 2023 + (id - 1) / {children}, step.*
             from child, (values ('arrival', 14), ('pickup', 22)) step
