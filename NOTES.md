@@ -27,6 +27,7 @@
 13. A write that's repeated under its key within 30 days is done once. Replacing a token takes no key.
 14. No write succeeds while ignoring something after a `?`. A refused one says why, and changes
     nothing.
+15. No step or report takes much longer because of people who have few or no entries.
 
 ## Other rules
 - An arrival at a full room is refused, like a move. Bring in another adult or choose another room.

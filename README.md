@@ -174,8 +174,9 @@ child is away, and may arrive again. It's listed under its own name, and can be 
   used before the upgrade to 30 days lasts 24 hours.
 - A report doesn't wait for a step that's still being saved. So the last moments of one that runs to
   the present may read differently afterward, as the history's may.
-- A month's report for 10 rooms, 150 children and 30 adults takes 0.1 to 0.2 seconds after three years
-  of entries. Run Postgres's `analyze` after a restore or a bulk import, or it can take seconds.
+- A month's report for 10 rooms, 150 children and 30 adults takes about 0.1 seconds after three years
+  of entries, and a step about 0.01. People with few or no entries add next to nothing. Run Postgres's
+  `analyze` after a restore or a bulk import, or a report can take seconds.
 
 ## What's proved, and what isn't
 
@@ -256,6 +257,7 @@ lapses' order and `seconds`, and all of the attendance.
   that's sent again after a crash or a lost reply is saved once.
 - That each write which is repeated under its key within 30 days gets its first reply, and changes
   nothing.
+- That people with few or no entries cost each step and report only a few more rows.
 - That a change which waits for its turn is dated after that wait.
 - That a revocation or a last day reaches just the child and the guardian that it names, and that
   authorizations from before there were last days have none.

@@ -293,6 +293,13 @@ pub Migrations is db.Schema {
         create trigger keep_key before insert on acted_once for each row execute function keep_key()
         """,
     ),
+    // Given an index of all entries by time, Postgres may walk it to find one person's latest, and
+    // read everyone's if they have none. This one suits only `step_is_covered`'s search for steps.
+    db.step(
+      "index_step_by_time",
+      "create index concurrently if not exists step_by_time on entry (at) where added_in is null",
+    ),
+    db.step("drop_entry_by_time", "drop index concurrently if exists entry_by_time"),
   ]
 }
 
