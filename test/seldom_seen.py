@@ -5,6 +5,7 @@ It counts the entries that Postgres reads, which a busy machine doesn't change. 
 statement for its values or, after five calls, for any, so each call is tried both ways.
 """
 import time
+import timeit
 
 from center import running
 from records import REPORTS, load, sql
@@ -55,11 +56,16 @@ def rows_read():
         """))
 
 
+def plan_as(kind):
+    database = sql("select current_database()")
+    sql(f"alter role current_user in database {database} set plan_cache_mode = force_{kind}_plan")
+
+
 def costs(child, adult, saturdays):
     """The rows that each kind of call reads on average. Corrections go on days when nobody came."""
-    found, database = {}, sql("select current_database()")
+    found = {}
     for plan, saturday in zip(["custom", "generic"], saturdays):
-        sql(f"alter role current_user in database {database} set plan_cache_mode = force_{plan}_plan")
+        plan_as(plan)
         for name, calls in {
             "the desk": at_the_desk(child, adult),
             "the office": in_the_office(child, adult, saturday),
@@ -104,3 +110,15 @@ added = EACH_KIND * 4 * 2
 costly = {call: (usual[call], rows) for call, rows in crowded.items() if rows > usual[call] + ROWS_EACH * added}
 assert min(usual.values()) > 0, usual
 assert not costly, f"rows read without and with {added} more people: {costly}"
+
+# Many more of them may not slow a report in any other way. The best of several tries hides the noise.
+plan_as("custom")
+with running() as server:
+
+    def best_times():
+        return [min(timeit.repeat(lambda: server.must("GET", path), number=1, repeat=8)) for path in REPORTS]
+
+    few = best_times()
+    sql("insert into staff (name, role) select 'Never', 'teacher' from generate_series(1, 2000); analyze staff")
+    many = best_times()
+    assert sum(many) < 5 * sum(few), f"seconds without and with 2,000 more teachers: {few}, {many}"
