@@ -26,6 +26,9 @@ pub fn add_routes(edit router: access.Router) {
 fn read_once<R>(days: Days, read_period: fn(edit Tx, Span) -> R fails error.Error) -> R {
   var no_output = ()
   db.long_snapshot(edit no_output, (tx, _) => {
+    // Postgres expects everyone to have the usual number of entries. With many who have none, it
+    // would take far longer to compile a statement than to run it.
+    _ = tx.one<Text>("select set_config('jit', 'off', true)")
     period = days.period(calendar.center_zone(), access.now(edit tx))
     read_period(edit tx, period)
   })
