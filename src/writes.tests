@@ -233,3 +233,24 @@ test "any write with something after a ? is refused with a reason, and changes n
     path: "{write.path}?{query}",
   }))
 }
+
+test "a departure or a break with an earlier time is refused, and so is a revocation with a last day" {
+  with_ada(2, open => {
+    it_is(at("17:00"))
+    (bo, whose) = (open.bo.client, "/staff/{open.bo.id}")
+    for step in ["departure", "break_start"] {
+      expect bo.post("{whose}/{step}", `{"at": "2027-03-02T21:00:00Z"}`).status() == 400
+    }
+
+    expect ids_in(director().get("/rooms/{open.bears}"), "adults") == [open.bo.id]
+    expect director().get("{whose}/entries").int_at("items.size") == 1
+    expect bo.post("{whose}/break_start", `{}`).status() == 201
+    expect bo.post("{whose}/departure", "").status() == 201
+
+    expect director()
+        .call("DELETE", "/children/1/guardians/1", `{"last_day": "2027-03-09"}`)
+        .status()
+      == 400
+    expect adas_guardians() == [1]
+  })
+}
