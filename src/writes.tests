@@ -1,4 +1,5 @@
 // What holds for every write, whichever route it's for.
+import json
 import keys
 import server/scenarios { Reply, TestClient, kill, move_clock, start }
 import server/test_db
@@ -210,7 +211,7 @@ fn expect_refusals(spoil: fn(Write) -> List<Write>) {
       saved = all_rows()
       for spoiled in spoil(write) {
         refusal = spoiled.send(under(write.key()))
-        expect (spoiled, refusal.status()) == (spoiled, 400)
+        expect refusal.status() == 400
         expect not refusal.text_at("error").is_empty()
       }
 
@@ -252,5 +253,39 @@ test "a departure or a break with an earlier time is refused, and so is a revoca
         .status()
       == 400
     expect adas_guardians() == [1]
+  })
+}
+
+// The body with one more field, in each of its objects in turn.
+fn with_field(body: Str, field: Str) -> List<Text> {
+  if body.is_empty() { return ["\{{field}}"] }
+  var bodies = List<Text>()
+  for i, byte in body.bytes {
+    if byte == '{' { bodies.push("{body[..=i]}{field},{body[i + 1..]}") }
+  }
+
+  bodies
+}
+
+test "any write with more in its body than it reads is refused with a reason, and changes nothing" (
+  word: Word,
+) {
+  set_time_limit(5m)
+  text = json.quote("?{word}")  // No field has such a name.
+  expect_refusals(write => {
+    bodies = with_field(write.body, "{text}:1")
+      + with_field(write.body, "{text}:null")
+      + [text, "{write.body}\{}{text}", "[{write.body}]", "null", " "]
+    bodies.map(body => Write { ..copy write, body })
+  })
+}
+
+test "any write that takes no body accepts an empty object" {
+  nothing = each("\{}", " \{ }\n")
+  with_ada(2, _ => {
+    for write in every_write() {
+      sent = if write.body.is_empty() { Write { ..copy write, body: nothing } } else { write }
+      expect sent.send().status() < 300
+    }
   })
 }
