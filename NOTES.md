@@ -25,8 +25,8 @@
 12. A last day reaches only the child and the guardian that it names. Authorizations from before
     there were last days have none.
 13. A write that's repeated under its key within 30 days is done once. Replacing a token takes no key.
-14. No write succeeds while ignoring something after a `?`. A refused one says why, and changes
-    nothing.
+14. No write succeeds while ignoring something in its body or after a `?`. A refused one says why, and
+    changes nothing.
 15. No step or report takes much longer because of people who have few or no entries.
 
 ## Other rules

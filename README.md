@@ -77,7 +77,9 @@ A write that the same person sends again within 30 days, with the same `idempote
 done once and gets its first reply. Replacing a token is the exception. Another request under that key
 gets 409 `key_reused`. The key is forgotten after 31 days, and a repeat is then done again.
 
-A `POST`, `PUT`, `PATCH` or `DELETE` with anything after a `?` in its address gets 400.
+A `POST`, `PUT`, `PATCH` or `DELETE` with anything after a `?` in its address gets 400. So does one
+with an unknown field in its body. A write that takes no body accepts an empty one or `{}`, and any
+other gets 400. A step is recorded at the present, and only a correction can give an earlier time.
 
 A refused step gets 409, with the reason in `error` and one of these in `code`: `short_of_adults`,
 `no_ratio` (the table has no band for a child that young), `not_authorized`, `shift_over` (the adult
@@ -257,6 +259,7 @@ lapses' order and `seconds`, and all of the attendance.
   that's sent again after a crash or a lost reply is saved once.
 - That each write which is repeated under its key within 30 days gets its first reply, and changes
   nothing.
+- That each write refuses a query, or more in its body than it reads, and then changes nothing.
 - That people with few or no entries cost each step and report only a few more rows.
 - That a change which waits for its turn is dated after that wait.
 - That a revocation or a last day reaches just the child and the guardian that it names, and that

@@ -37,6 +37,7 @@ fn set_up(name: Str) -> Customer {
     _ = director().get("{report}?from=2027-03-01&to=2027-03-01")
   }
 
+  _ = director().delete("/children/{child}/guardians/{add_guardian(name, child)}")
   _ = director().delete("/staff/{leaver.id}/token")
 
   only_teacher = [teacher.client]
@@ -86,7 +87,8 @@ test "a teacher can't correct the record or record a colleague, and a stranger c
     expect ann.post("/staff/{open.ann.id}/corrections", `{"reason":"Oops","void":[1]}`).status()
       == 403
     for step in ["arrival", "move", "break_start", "break_end", "departure"] {
-      expect ann.post("/staff/{cy.id}/{step}", center.to_room(open.ducks)).status() == 403
+      body = if step is "break_start" | "departure" { "" } else { center.to_room(open.ducks) }
+      expect ann.post("/staff/{cy.id}/{step}", body).status() == 403
     }
 
     expect scenarios.anonymous().post("/moves", `{"children":[{"id":1,"room_id":2}]}`).status()
@@ -96,15 +98,23 @@ test "a teacher can't correct the record or record a colleague, and a stranger c
 
 // A teacher sees what a correction does to the rooms, but only a director may read why it was made.
 test "a teacher can't tell what reason a correction gave" {
-  set_time_limit(5m)
+  set_time_limit(10m)
   two_worlds.run(center.with_server, worlds => {
     open = center.open_center()
-    path = "/children/{open.admit(center.baby, open.ducks)}/corrections"
+    ada = open.admit(center.baby, open.ducks)
+    (mae, path) = (add_guardian("Mae", ada), "/children/{ada}/corrections")
     _ = worlds.secretly_either(
       owner: director(),
       outsiders: [open.ann.client, scenarios.anonymous()],
       () => director().post(path, `{"reason":"Wrong child","void":[3]}`),
       () => director().post(path, `{"reason":"Kept home during a custody dispute","void":[3]}`),
     )
+
+    // It can't make up requests that work for these, and would give a body to those that take none.
+    _ = open.ann.client.post("/moves", `{"staff":[{"id":2,"room_id":2}]}`)
+    _ = open.ann.step("break_start")
+    _ = open.ann.step("break_end", open.ducks)
+    _ = open.ann.client.delete("/staff/{open.bo.id}/token")
+    _ = open.ann.client.delete("/children/{ada}/guardians/{mae}")
   })
 }

@@ -12,6 +12,7 @@ import ./ratio_tables
 import ./refusals
 import ./rooms
 import ./steps { Person, Step }
+import ./writes
 
 pub fn add_routes(edit router: access.Router) {
   router.change("POST /children/:id/arrival", child_arrives)
@@ -49,7 +50,8 @@ fn adult_moves(caller: AnyStaff, edit tx: Tx, id: Int, to: ToRoom) -> Created<En
   take_step(edit tx, caller, Person.adult(id), :move(to.room_id))
 }
 
-fn break_starts(caller: AnyStaff, edit tx: Tx, id: Int) -> Created<Entry> {
+fn break_starts(caller: AnyStaff, edit tx: Tx, id: Int, body: http.Body) -> Created<Entry> {
+  writes.must_be_empty(body)
   take_step(edit tx, caller, Person.adult(id), :break_start)
 }
 
@@ -57,7 +59,8 @@ fn break_ends(caller: AnyStaff, edit tx: Tx, id: Int, to: ToRoom) -> Created<Ent
   take_step(edit tx, caller, Person.adult(id), :break_end(to.room_id))
 }
 
-fn adult_departs(caller: AnyStaff, edit tx: Tx, id: Int) -> Created<Entry> {
+fn adult_departs(caller: AnyStaff, edit tx: Tx, id: Int, body: http.Body) -> Created<Entry> {
+  writes.must_be_empty(body)
   take_step(edit tx, caller, Person.adult(id), :departure)
 }
 

@@ -12,6 +12,7 @@ import ./access { AnyStaff, Director }
 import ./calendar
 import ./children
 import ./forms { Added, Name, Named, Paging }
+import ./writes
 
 pub fn add_routes(edit router: access.Router) {
   router.read("GET /guardians", list_guardians)
@@ -124,7 +125,8 @@ fn must_follow_pickups(edit tx: Tx, permit_id: Int, end: Moment) {
 }
 
 // It's a 404 if the guardian isn't authorized, so that a mistyped id can't pass for a revocation.
-fn revoke(director: Director, edit tx: Tx, child_id: Int, guardian_id: Int) {
+fn revoke(director: Director, edit tx: Tx, child_id: Int, guardian_id: Int, body: http.Body) {
+  writes.must_be_empty(body)
   office = access.take_director_turn(edit tx, director)
   permit_id = error.found(find_permit(edit tx, guardian_id, child_id, office.turn.now))
   tx.must_change("""

@@ -9,6 +9,7 @@ import server/row
 import server/verbs { Verbs }
 import ./access { AnyStaff, Director, Role }
 import ./forms { Added, Name, Named, Paging }
+import ./writes
 
 pub fn add_routes(edit router: access.Router) {
   router.read("GET /me", show_me)
@@ -49,13 +50,17 @@ fn rename_member(director: Director, edit tx: Tx, id: Int, new: Named) {
   tx.must_change("update {office.staff()} set name = {new.name} where id = {id}")
 }
 
-fn replace_token(director: Director, edit tx: Tx, id: Int) -> http.Response {
+fn replace_token(director: Director, edit tx: Tx, id: Int, body: http.Body) -> http.Response {
+  writes.must_be_empty(body)
   token = auth.new_token()
   set_token(edit tx, director, id, token.hash)
   http.json_with_token(201, "token", token)
 }
 
-fn revoke_token(director: Director, edit tx: Tx, id: Int) { set_token(edit tx, director, id, none) }
+fn revoke_token(director: Director, edit tx: Tx, id: Int, body: http.Body) {
+  writes.must_be_empty(body)
+  set_token(edit tx, director, id, none)
+}
 
 fn set_token(edit tx: Tx, director: Director, id: Int, hash: [u8; 32]?) {
   office = access.take_director_turn(edit tx, director)

@@ -1,5 +1,6 @@
 // No write may succeed while ignoring something that it was sent.
 import error
+import json { Json }
 import server/http
 import ./access { Badge }
 
@@ -20,5 +21,15 @@ pub QueryFirst is http.Order<Badge> {
 
     arrived.require_path()
     arrived.run(steps, arrived.require_route())
+  }
+}
+
+data NoFields is Json {}
+
+// The library only judges a body that's read, so a handler that needs none has to call this.
+pub fn must_be_empty(body: http.Body) {
+  if body.bytes.is_empty() { return }
+  _ = json.decode_strict<NoFields>(body.bytes) catch _ {
+    fail error.bad_request("This request takes no body, or just an empty JSON object.")
   }
 }

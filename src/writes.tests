@@ -240,7 +240,8 @@ test "a departure or a break with an earlier time is refused, and so is a revoca
     it_is(at("17:00"))
     (bo, whose) = (open.bo.client, "/staff/{open.bo.id}")
     for step in ["departure", "break_start"] {
-      expect bo.post("{whose}/{step}", `{"at": "2027-03-02T21:00:00Z"}`).status() == 400
+      refusal = bo.post("{whose}/{step}", `{"at": "2027-03-02T21:00:00Z"}`)
+      expect refusal.status() == 400 and refusal.contains("takes no body")
     }
 
     expect ids_in(director().get("/rooms/{open.bears}"), "adults") == [open.bo.id]
