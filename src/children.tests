@@ -1,6 +1,6 @@
 import keys
-import server/scenarios
-import ./center { add_child, director, with_server }
+import server/scenarios { Reply }
+import ./center { add_child, at, director, it_is, with_server }
 
 with scenarios
 with Keys, keys.KeyChecks = center.fake_keys()
@@ -23,5 +23,52 @@ test "a birth date has to be a real day that has come" {
     }
 
     expect add_child("Ada", "2027-03-01") > 0
+  })
+}
+
+fn enroll_born(born_on: Str) -> Reply {
+  director().post("/children", json.object().put("name", "Kid").put("born_on", born_on).finish())
+}
+
+fn correct_to(born_on: Str, child_id: Int) -> Reply {
+  body = json.object().put("reason", "Typo").put("born_on", born_on).finish()
+  director().post("/children/{child_id}/birth_date", body)
+}
+
+fn is_too_old(reply: Reply) -> Bool { reply.status() == 400 and reply.text_at("code") == "too_old" }
+
+fn birth_dates() -> List<Text> {
+  listed = director().get("/children")
+  List.filled_by(listed.int_at("items.size"), i => listed.text_at("items.{i}.born_on"))
+}
+
+test "nobody who is 18 can be enrolled, and a child who turns 18 can still arrive" {
+  center.with_empty_center(open => {
+    it_is(at("12:00"))
+    for born_on in ["0001-01-01", "1926-06-01", "2009-03-02"] {
+      expect is_too_old(enroll_born(born_on))
+    }
+
+    expect birth_dates().is_empty()
+    eldest = enroll_born("2009-03-03")
+    expect eldest.status() == 201
+
+    it_is(at("08:00", day: 3))
+    _ = open.ann.step("arrival", open.ducks)
+    expect center.send("/children/{eldest.int_at("id")}/arrival", open.ducks).status() == 201
+  })
+}
+
+test "a birth date can't be corrected to a century ago, and one that's on file can be put right" {
+  with_server(() => {
+    it_is(at("12:00"))
+    ada = add_child("Ada", "2026-06-01")
+    center.behind_the_routes("insert into child (name, born_on) values ('Ben', '1926-06-01')")
+    expect is_too_old(correct_to("1926-06-01", ada))
+    expect birth_dates() == ["2026-06-01", "1926-06-01"]
+    expect director().get("/corrections").int_at("items.size") == 0
+
+    expect correct_to("2026-06-01", 2).status() == 201
+    expect birth_dates() == ["2026-06-01", "2026-06-01"]
   })
 }
