@@ -1,4 +1,5 @@
 import keys
+import time { Date }
 import server/scenarios { Reply }
 import ./center { add_child, at, director, it_is, with_server }
 
@@ -35,7 +36,10 @@ fn correct_to(born_on: Str, child_id: Int) -> Reply {
   director().post("/children/{child_id}/birth_date", body)
 }
 
-fn is_too_old(reply: Reply) -> Bool { reply.status() == 400 and reply.text_at("code") == "too_old" }
+// A 400's code, or else the status.
+fn answer(reply: Reply) -> Text {
+  if reply.status() == 400 { reply.text_at("code") } else { "{reply.status()}" }
+}
 
 fn birth_dates() -> List<Text> {
   listed = director().get("/children")
@@ -46,7 +50,7 @@ test "nobody who is 18 can be enrolled, and a child who turns 18 can still arriv
   center.with_empty_center(open => {
     it_is(at("12:00"))
     for born_on in ["0001-01-01", "1926-06-01", "2009-03-02"] {
-      expect is_too_old(enroll_born(born_on))
+      expect answer(enroll_born(born_on)) == "too_old"
     }
 
     expect birth_dates().is_empty()
@@ -64,11 +68,44 @@ test "a birth date can't be corrected to a century ago, and one that's on file c
     it_is(at("12:00"))
     ada = add_child("Ada", "2026-06-01")
     center.behind_the_routes("insert into child (name, born_on) values ('Ben', '1926-06-01')")
-    expect is_too_old(correct_to("1926-06-01", ada))
+    expect answer(correct_to("1926-06-01", ada)) == "too_old"
     expect birth_dates() == ["2026-06-01", "1926-06-01"]
     expect director().get("/corrections").int_at("items.size") == 0
 
     expect correct_to("2026-06-01", 2).status() == 201
     expect birth_dates() == ["2026-06-01", "2026-06-01"]
+  })
+}
+
+type Years = Int where 0 <= it <= 2026
+type Days = Int where -40 <= it <= 40
+
+test "a birth date is taken exactly when it makes a child of under 18 today" (
+  years: Years,
+  days: Days,
+) {
+  set_time_limit(5m)
+  with_server(() => {
+    ada = add_child("Ada", center.baby)
+
+    // Someone who was born on 2012-02-29 turns 18 on the last of these.
+    for date in ["2027-03-02", "2028-02-29", "2028-12-31", "2030-02-28", "2030-03-01"] {
+      today = Date.parse(date) else panic("it's a date")
+      it_is(center.moment("{today}T23:00:00-06:00"))  // It's the next day in UTC.
+      for (back, off) in [(18, -1), (18, 0), (18, 1), (18, days), (years, days)] {
+        born = today.plus_months(back * -12)?.plus_days(off) else panic("it's a date")
+        expected = if today < born {
+          "not_born"
+        } else if (born.year + 18, born.month, born.day) <= (today.year, today.month, today.day) {
+          "too_old"
+        } else {
+          "201"
+        }
+
+        for reply in [enroll_born("{born}"), correct_to("{born}", ada)] {
+          expect answer(reply) == expected
+        }
+      }
+    }
   })
 }
