@@ -55,6 +55,8 @@
   leaves rooms short, and the reply lists them. No child can arrive before there is one.
 - A table that's stricter for older children than for younger ones is refused.
 - A correction says what really happened, so it's saved even if it shows that a room was short.
+- The limit of 18 years on a new birth date goes by the age that the ratios use. So someone who was
+  born on February 29 reaches it on March 1.
 - A corrected birth date changes the ratio that's reported for the past.
 - A correction has to leave the person's entries in an order that could have happened. Voiding a
   child's arrival takes them out of the room with no pickup, since it says that they never came.

@@ -164,6 +164,10 @@ child is away, and may arrive again. It's listed under its own name, and can be 
 
 ## Limits
 
+- Enrolling or correcting a birth date gets 400 `too_old` if it makes the child 18 or older today, and
+  `not_born` if it's in the future. A smaller slip isn't caught: a baby who is entered as born in 2016
+  is watched at a ten-year-old's ratio. Children on file stay as they are, and the desk refuses nobody
+  for being too old.
 - The desk can't know when someone really left. An adult who goes home without signing out still
   counts for the rest of their 14 hours, unless the director corrects that. One who really stays
   longer stops counting until they sign out and in again.
@@ -260,6 +264,7 @@ lapses' order and `seconds`, and all of the attendance.
 - That each write which is repeated under its key within 30 days gets its first reply, and changes
   nothing.
 - That each write refuses a query, or more in its body than it reads, and then changes nothing.
+- That a birth date is taken exactly when it makes a child of under 18 today.
 - That people with few or no entries cost each step and report only a few more rows.
 - That a change which waits for its turn is dated after that wait.
 - That a revocation or a last day reaches just the child and the guardian that it names, and that

@@ -27,8 +27,17 @@ fn list_children(_: AnyStaff, paging: Paging) -> Page<Child> {
   db.page<Child>(access.children(), "id", paging.page())
 }
 
+const adult_years = 18
+
+// Only a date that's being set is checked, so a child on file may grow as old as they like.
 pub fn check_birth_date(born_on: Date, now: Moment) {
-  error.check(born_on <= calendar.day_of(now), "The birth date is in the future.", code: "not_born")
+  today = calendar.day_of(now)
+  error.check(born_on <= today, "The birth date is in the future.", code: "not_born")
+  error.check(
+    calendar.age_in_months(born_on, today) < adult_years * 12,
+    "That birth date would make the child {adult_years} or older.",
+    code: "too_old",
+  )
 }
 
 data NewChild is Json { name: Name, born_on: Date }
