@@ -171,6 +171,12 @@ child is away, and may arrive again. It's listed under its own name, and can be 
 - The desk can't know when someone really left. An adult who goes home without signing out still
   counts for the rest of their 14 hours, unless the director corrects that. One who really stays
   longer stops counting until they sign out and in again.
+- Revoking a teacher's token doesn't sign her out. She still counts in her room, so the director has
+  to record her departure too.
+- A mistyped ratio table can't be corrected for the time that it was in force, so it can hide a lapse.
+  A new table applies only from the moment that it's set.
+- A mistyped last day that's in the past leaves the time since then unauthorized for good. The guardian
+  can be authorized again, but a pickup in between can only be recorded as an `unauthorized_exit`.
 - Recorded time never runs backward. After a write while a clock was far ahead, new entries keep that
   time until the clock catches up. The history misses those days, and no route can undo that. The 14
   hours go by recorded time too: whoever was signed in is overdue at once, and whoever signs in
@@ -183,6 +189,8 @@ child is away, and may arrive again. It's listed under its own name, and can be 
 - A month's report for 10 rooms, 150 children and 30 adults takes about 0.1 seconds after three years
   of entries, and a step about 0.01. People with few or no entries add next to nothing. Run Postgres's
   `analyze` after a restore or a bulk import, or a report can take seconds.
+- A month's log can fail for a room that 500 or more children enter and leave three times each
+  weekday. With 600, `/lapses` fails too, and so can half a month. The reply says to ask for less.
 
 ## What's proved, and what isn't
 
