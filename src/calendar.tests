@@ -1,9 +1,9 @@
 import json
 import keys
-import time
 import server/scenarios { day, move_clock }
 import ./center { add_child, director, outcome, send, with_open_center }
 import ./story { Line }
+import ./times { days_from_march, moment }
 
 with scenarios
 with Keys, keys.KeyChecks = center.fake_keys()
@@ -23,7 +23,7 @@ test "a child whose day of birth is missing from a month grows older on the 1st 
       ("2024-02-29", "2025-03-01T00:00:00-06:00", 12),
       ("2024-02-29", "2025-03-29T00:00:00-05:00", 13),
     ] {
-      midnight = time.parse(midnight_text) else panic("it's a time")
+      midnight = moment(midnight_text)
       whose = "/children/{add_child("Kid", born_on)}"
       var lines = List<Line>()
       _ = story.correct(
@@ -74,10 +74,6 @@ test "a baby is still a baby once a clock that was a year ahead has been put rig
 type Days = Int where -181 <= it <= 400
 type Wandering = List<Days> where it.size <= 6
 
-fn days_from_march(days: Int) -> time.Date {
-  time.Date.of(2027, 3, 1)?.plus_days(days) else panic("it's a date")
-}
-
 test "wherever the clock has been, ages go by the date that it shows now" (settings: Wandering) {
   set_time_limit(2m)
   with_open_center(open => {
@@ -116,5 +112,5 @@ test "a day ends at the first moment of the next, whatever the clocks do" {
     ("Asia/Tokyo", "9999-12-31", "9999-12-31T15:00:00Z"),
   )
   here = tzdata.load(zone_name) else panic("it's a zone")
-  expect end_of(Date.parse(date) else panic("it's a date"), here) == time.parse(end)
+  expect end_of(Date.parse(date) else panic("it's a date"), here) == moment(end)
 }

@@ -1,14 +1,14 @@
 // Helpers for the tests that run the real server beside an empty database, on a simulated network
-// and clock. The clock starts on 2027-03-01, just after 09:00 UTC, which is 03:00 at the center.
+// and clock. src/times.tests says when that clock starts.
 import json
 import keys { FakeKeys }
 import sql
-import time
 import server/db { Schema }
 import server/scenarios { Reply, TestClient, as_user, move_clock }
 import server/test_db
 import ./database
 import ./main
+import ./times
 
 const director_token: Str = "the director's token for tests"
 
@@ -123,14 +123,7 @@ pub fn outcome(reply: Reply) -> Text {
   if reply.status() == 409 { reply.text_at("code") } else { "{reply.status()}" }
 }
 
-pub fn moment_of(entry: Reply) -> Moment {
-  time.parse(entry.text_at("at")) else panic("it's a time")
-}
-
-// A time of day at the center, on the day that a test begins.
-pub fn first_day(clock: Str) -> Moment {
-  time.parse("2027-03-01T{clock}-06:00") else panic("it's a time")
-}
+pub fn moment_of(reply: Reply, field: Str = "at") -> Moment { times.moment(reply.text_at(field)) }
 
 pub fn history(room_id: Int, at: Moment) -> Reply {
   director().get("/rooms/{room_id}/history?at={at}")
@@ -138,13 +131,6 @@ pub fn history(room_id: Int, at: Moment) -> Reply {
 
 pub fn ids_in(reply: Reply, list: Str) -> List<Int> {
   List.filled_by(reply.int_at("{list}.size"), i => reply.int_at("{list}.{i}.id"))
-}
-
-pub fn moment(text: Str) -> Moment { time.parse(text) else panic("it's a time") }
-
-// A time at the center in March 2027. It's in standard time, which ends early on the 14th.
-pub fn at(clock: Str, day: Int = 2) -> Moment {
-  moment("2027-03-{day.zero_pad(2)}T{clock}:00-06:00")
 }
 
 pub fn it_is(now: Moment) { move_clock(now - Clock.now()) }

@@ -1,7 +1,8 @@
 import keys
 import time { Date }
 import server/scenarios { Reply }
-import ./center { add_child, at, director, it_is, with_server }
+import ./center { add_child, director, it_is, with_server }
+import ./times { at, moment }
 
 with scenarios
 with Keys, keys.KeyChecks = center.fake_keys()
@@ -91,7 +92,7 @@ test "a birth date is taken exactly when it makes a child of under 18 today" (
     // Someone who was born on 2012-02-29 turns 18 on the last of these.
     for date in ["2027-03-02", "2028-02-29", "2028-12-31", "2030-02-28", "2030-03-01"] {
       today = Date.parse(date) else panic("it's a date")
-      it_is(center.moment("{today}T23:00:00-06:00"))  // It's the next day in UTC.
+      it_is(moment("{today}T23:00:00-06:00"))  // It's the next day in UTC.
       for (back, off) in [(18, -1), (18, 0), (18, 1), (18, days), (years, days)] {
         born = today.plus_months(back * -12)?.plus_days(off) else panic("it's a date")
         expected = if today < born {

@@ -1,11 +1,11 @@
 import keys
-import time
 import server/scenarios { Reply, move_clock, wait }
 import server/test_db
 import ./center {
-  OpenCenter, add_guardian, director, first_day, history, ids_in, outcome, send, with_open_center,
+  OpenCenter, add_guardian, director, history, ids_in, outcome, send, with_open_center,
 }
 import ./story { Deed, Line }
+import ./times { at, moment }
 
 with scenarios
 with Keys, keys.KeyChecks = center.fake_keys()
@@ -16,22 +16,23 @@ fn amend(whose: Str, void: List<Int>, add: [Text] = []) -> Reply {
   director().post("{whose}/corrections", body)
 }
 
-fn entry(clock: Str, action: Action, room_id: Int? = none, guardian_id: Int? = none) -> Text {
-  at = time.parse("2027-03-01T{clock}:00Z") else panic("it's a time")
-  json.encode(NewEntry { at, action, room_id, guardian_id })
+fn entry(when: Moment, action: Action, room_id: Int? = none, guardian_id: Int? = none) -> Text {
+  json.encode(NewEntry { at: when, action, room_id, guardian_id })
 }
 
-fn children_in(room_id: Int, clock: Str) -> Int {
-  director().get("/rooms/{room_id}/history?at=2027-03-01T{clock}:00Z").int_at("children.size")
-}
+fn children_in(room_id: Int, when: Moment) -> Int { history(room_id, when).int_at("children.size") }
 
 test "an arrival in the wrong room is replaced, and the history follows" {
   with_open_center(open => {
     ada = open.admit(center.baby, open.ducks)
     wait(1h)
-    expect outcome(amend("/children/{ada}", [3], [entry("09:10", :arrival, open.bears)])) == "201"
-    expect children_in(open.ducks, "09:05") == 0 and children_in(open.ducks, "09:30") == 0
-    expect children_in(open.bears, "09:05") == 0 and children_in(open.bears, "09:30") == 1
+    expect outcome(
+      amend("/children/{ada}", [3], [entry(at("03:10", day: 1), :arrival, open.bears)])
+    ) == "201"
+    expect children_in(open.ducks, at("03:05", day: 1)) == 0
+      and children_in(open.ducks, at("03:30", day: 1)) == 0
+    expect children_in(open.bears, at("03:05", day: 1)) == 0
+      and children_in(open.bears, at("03:30", day: 1)) == 1
     expect director().get("/corrections").text_at("items.0.reason") == "A slip"
 
     expect outcome(send("/children/{ada}/move", open.ducks)) == "201"
@@ -44,19 +45,22 @@ test "a correction can't put someone in two rooms, or leave a step with nothing 
     ada = "/children/{open.admit(center.baby, open.ducks)}"
     wait(1h)
     _ = send("{ada}/move", open.bears)
-    for clock in ["08:00", "09:30"] {
-      expect outcome(amend(ada, [], [entry(clock, :arrival, open.bears)])) == "out_of_place"
+    for when in [at("02:00", day: 1), at("03:30", day: 1)] {
+      expect outcome(amend(ada, [], [entry(when, :arrival, open.bears)])) == "out_of_place"
     }
 
-    at_once = [entry("09:30", :arrival, open.bears), entry("09:30", :move, open.ducks)]
+    at_once = [
+      entry(at("03:30", day: 1), :arrival, open.bears),
+      entry(at("03:30", day: 1), :move, open.ducks),
+    ]
     expect outcome(amend(ada, [3], at_once)) == "same_moment"
     expect outcome(amend(ada, [3])) == "out_of_place"
-    expect outcome(amend(ada, [], [entry("09:30", :break_start)])) == "out_of_place"
-    expect children_in(open.ducks, "09:30") == 1
+    expect outcome(amend(ada, [], [entry(at("03:30", day: 1), :break_start)])) == "out_of_place"
+    expect children_in(open.ducks, at("03:30", day: 1)) == 1
     expect director().get("/corrections").int_at("items.size") == 0
 
     expect outcome(amend(ada, [3, 4])) == "201"
-    expect children_in(open.ducks, "09:30") == 0
+    expect children_in(open.ducks, at("03:30", day: 1)) == 0
   })
 }
 
@@ -68,15 +72,16 @@ test "a forgotten pickup needs a guardian who was authorized at its time" {
     _ = director().delete("/children/{ada}/guardians/{former}")
     later = add_guardian("Mae", ada)
     wait(1h)
-    for (clock, guardian_id) in [("09:30", later), ("10:30", former)] {
-      expect outcome(
-        amend("/children/{ada}", [], [entry(clock, :pickup, guardian_id: guardian_id)])
-      ) == "not_authorized"
+    for (when, guardian_id) in [(at("03:30", day: 1), later), (at("04:30", day: 1), former)] {
+      expect outcome(amend("/children/{ada}", [], [entry(when, :pickup, guardian_id: guardian_id)]))
+        == "not_authorized"
     }
 
-    expect outcome(amend("/children/{ada}", [], [entry("09:30", :pickup, guardian_id: former)]))
-      == "201"
-    expect children_in(open.ducks, "09:29") == 1 and children_in(open.ducks, "09:30") == 0
+    expect outcome(
+      amend("/children/{ada}", [], [entry(at("03:30", day: 1), :pickup, guardian_id: former)])
+    ) == "201"
+    expect children_in(open.ducks, at("03:29", day: 1)) == 1
+      and children_in(open.ducks, at("03:30", day: 1)) == 0
   })
 }
 
@@ -90,13 +95,13 @@ test "a permit counts from the very moment that it's granted, and not at the one
     )[0].map(text => json.decode<Moment>(text else "null")) else panic("it has two columns")
 
     var lines = List<Line>()
-    for (at, expected) in [
+    for (when, expected) in [
       (granted - 1us, "not_authorized"),
       (revoked, "not_authorized"),
       (granted, "201"),
       (revoked - 1us, "201"),
     ] {
-      pickup = Line { at, deed: :pickup(mae) }
+      pickup = Line { at: when, deed: :pickup(mae) }
       expect outcome(story.correct("/children/{ada}", edit lines, copy lines, [pickup])) == expected
     }
   })
@@ -121,11 +126,10 @@ test "a break that was taken without asking is recorded, and shows the room as s
   with_open_center(open => {
     _ = open.admit(center.baby, open.ducks)
     wait(1h)
-    corrected = amend("/staff/{open.ann.id}", [], [entry("09:30", :break_start)])
+    corrected = amend("/staff/{open.ann.id}", [], [entry(at("03:30", day: 1), :break_start)])
     expect corrected.int_at("shortages.0.room_id") == open.ducks
     expect outcome(open.ann.step("break_end", open.ducks)) == "201"
-    expect director().get("/rooms/1/history?at=2027-03-01T09:45:00Z").text_at("ratio.status")
-      == "short"
+    expect history(open.ducks, at("03:45", day: 1)).text_at("ratio.status") == "short"
   })
 }
 
@@ -134,10 +138,12 @@ test "a correction has to be about the past of the person that it names" {
     wait(1h)
     expect outcome(amend("/staff/{open.ann.id}", [2])) == "no_such_entry"
     expect outcome(amend("/staff/{open.ann.id}", [])) == "400"
-    expect outcome(amend("/staff/{open.ann.id}", [], [entry("11:00", :departure)])) == "400"
-    expect outcome(amend("/staff/{open.ann.id}", [], [entry("09:30", :move)])) == "400"
-    expect outcome(amend("/staff/{open.ann.id}", [], [entry("09:30", :move, 99)])) == "404"
-    expect outcome(amend("/children/99", [], [entry("09:30", :arrival, 1)])) == "404"
+    expect outcome(amend("/staff/{open.ann.id}", [], [entry(at("05:00", day: 1), :departure)]))
+      == "400"
+    expect outcome(amend("/staff/{open.ann.id}", [], [entry(at("03:30", day: 1), :move)])) == "400"
+    expect outcome(amend("/staff/{open.ann.id}", [], [entry(at("03:30", day: 1), :move, 99)]))
+      == "404"
+    expect outcome(amend("/children/99", [], [entry(at("03:30", day: 1), :arrival, 1)])) == "404"
   })
 }
 
@@ -157,18 +163,19 @@ test "a corrected birth date changes the ratio, and the old one is kept" {
 test "a correction is checked against the entries next to it, and not the first or the last" {
   with_open_center(open => {
     ann = "/staff/{open.ann.id}"
-    morning = [
-      entry("05:00", :arrival, open.ducks),
-      entry("06:00", :move, open.bears),
-      entry("07:00", :break_start),
-      entry("08:00", :departure),
+    night = [
+      entry(at("00:00", day: 1) - 1h, :arrival, open.ducks),
+      entry(at("00:00", day: 1), :move, open.bears),
+      entry(at("01:00", day: 1), :break_start),
+      entry(at("02:00", day: 1), :departure),
     ]
-    expect outcome(amend(ann, [], morning)) == "201"
+    expect outcome(amend(ann, [], night)) == "201"
 
-    // At 06:30 she was with the Bears, and her break and her 09:00 arrival were still to come.
-    expect outcome(amend(ann, [], [entry("06:30", :move, open.bears)])) == "out_of_place"
-    expect outcome(amend(ann, [], [entry("06:30", :departure)])) == "out_of_place"
-    expect outcome(amend(ann, [], [entry("06:30", :move, open.ducks)])) == "201"
+    // At 00:30 she was with the Bears, and her break and her 03:00 arrival were still to come.
+    expect outcome(amend(ann, [], [entry(at("00:30", day: 1), :move, open.bears)]))
+      == "out_of_place"
+    expect outcome(amend(ann, [], [entry(at("00:30", day: 1), :departure)])) == "out_of_place"
+    expect outcome(amend(ann, [], [entry(at("00:30", day: 1), :move, open.ducks)])) == "201"
   })
 }
 
@@ -295,24 +302,22 @@ test "corrections are taken exactly when no entry would be before the child's bi
           if is_fair { born = day }
         }
         :stay(day, is_early) => {
-          at = midnight(day) - if is_early { 1us } else { 0s }
-          stay = [Line { at: midnight(20), deed: :move(2) }, Line { at, deed: :arrival(1) }]
+          when = midnight(day) - if is_early { 1us } else { 0s }
+          stay = [Line { at: midnight(20), deed: :move(2) }, Line { at: when, deed: :arrival(1) }]
           reply = story.correct(ada, edit lines, copy lines, stay)
-          expect outcome(reply) == if midnight(born) <= at { "201" } else { "before_birth" }
+          expect outcome(reply) == if midnight(born) <= when { "201" } else { "before_birth" }
         }
       }
     }
   })
 }
 
-fn midnight(day: Int) -> Moment {
-  time.parse("2027-01-{day}T00:00:00-06:00") else panic("it's a time")
-}
+fn midnight(day: Int) -> Moment { moment("2027-01-{day}T00:00:00-06:00") }
 
 // ## A child who left without an authorized pickup
 
-fn exit_at(clock: Str, ids: Str = "") -> Text {
-  "\{\"at\":\"{first_day(clock)}\",\"action\":\"unauthorized_exit\"{ids}}"
+fn exit_at(when: Moment, ids: Str = "") -> Text {
+  "\{\"at\":\"{when}\",\"action\":\"unauthorized_exit\"{ids}}"
 }
 
 // It's 16:00. Ann has been with the Ducks since 07:00, and Ben since 08:00.
@@ -329,10 +334,10 @@ fn with_ben(scene: fn(OpenCenter, Str)) {
 
 test "the director records that a child left without an authorized pickup, and can void that" {
   with_ben((open, ben) => {
-    corrected = amend(ben, [], [exit_at("15:00:00")])
+    corrected = amend(ben, [], [exit_at(at("15:00", day: 1))])
     expect outcome(corrected) == "201"
-    expect ids_in(history(open.ducks, first_day("14:59:59")), "children") == [1]
-    expect history(open.ducks, first_day("15:00:00")).json_at("children") == "[]"
+    expect ids_in(history(open.ducks, at("15:00", day: 1) - 1s), "children") == [1]
+    expect history(open.ducks, at("15:00", day: 1)).json_at("children") == "[]"
 
     newest = json.decode<Entry>(director().get("{ben}/entries").json_at("items.0"))
     expect newest.action.name == "unauthorized_exit" and newest.added_in == corrected.int_at("id")
@@ -348,15 +353,16 @@ test "the director records that a child left without an authorized pickup, and c
 
 test "an unauthorized exit is only a child's, from a room, in a director's correction" {
   with_ben((open, ben) => {
-    expect outcome(amend(ben, [], [exit_at("07:30:00")])) == "out_of_place"
-    expect outcome(amend("/staff/{open.ann.id}", [], [exit_at("15:00:00")])) == "out_of_place"
+    expect outcome(amend(ben, [], [exit_at(at("07:30", day: 1))])) == "out_of_place"
+    expect outcome(amend("/staff/{open.ann.id}", [], [exit_at(at("15:00", day: 1))]))
+      == "out_of_place"
     mae = add_guardian("Mae", 1)
     for ids in [",\"guardian_id\":{mae}", ",\"room_id\":{open.ducks}"] {
-      expect outcome(amend(ben, [], [exit_at("15:00:00", ids)])) == "400"
+      expect outcome(amend(ben, [], [exit_at(at("15:00", day: 1), ids)])) == "400"
     }
 
-    expect outcome(amend(ben, [], [exit_at("17:00:00")])) == "400"
-    body = "\{\"reason\":\"His uncle took him\",\"add\":[{exit_at("15:00:00")}]}"
+    expect outcome(amend(ben, [], [exit_at(at("17:00", day: 1))])) == "400"
+    body = "\{\"reason\":\"His uncle took him\",\"add\":[{exit_at(at("15:00", day: 1))}]}"
     expect outcome(open.ann.client.post("{ben}/corrections", body)) == "403"
     expect outcome(director().post("{ben}/unauthorized_exit", "")) == "404"
     expect test_db.rows("select action from entry") == [[some("arrival")], [some("arrival")]]

@@ -3,10 +3,11 @@ import tasks
 import server/scenarios { Reply }
 import server/test_db
 import ./center {
-  add_child, Teacher, add_child, add_guardian, at, director, it_is, moment, next_turn_is_at,
-  outcome, send, with_open_center, with_server,
+  Teacher, add_child, add_guardian, director, it_is, next_turn_is_at, outcome, send,
+  with_open_center, with_server,
 }
 import ./story { Line }
+import ./times { at, moment }
 
 with scenarios
 with Keys, keys.KeyChecks = center.fake_keys()

@@ -2,8 +2,9 @@
 import keys
 import tasks
 import server/scenarios { Reply, move_clock }
-import ./center { at, behind_the_routes, director, it_is, moment, next_turn_is_at, outcome }
+import ./center { behind_the_routes, director, it_is, moment_of, next_turn_is_at, outcome }
 import ./story { Deed, Line }
+import ./times { at, moment }
 
 with scenarios
 with Keys, keys.KeyChecks = center.fake_keys()
@@ -39,7 +40,7 @@ fn with_center(first_band: Int = 0, scene: fn()) {
 fn take_steps(taken: [(Moment, Str, Deed)]) {
   for (when, whose, deed) in taken {
     next_turn_is_at(when)
-    expect center.moment_of(director().post("{whose}/{deed.action()}", deed.body())) == when
+    expect moment_of(director().post("{whose}/{deed.action()}", deed.body())) == when
   }
 }
 
@@ -59,8 +60,6 @@ fn correct(whose: Str, void: [Int] = [], add: [(Moment, Deed)] = []) {
 fn report(path: Str, from: Int = 2, to: Int? = none) -> Reply {
   director().get("{path}?from=2027-03-{from.zero_pad(2)}&to=2027-03-{(to else from).zero_pad(2)}")
 }
-
-fn time_in(reply: Reply, field: Str) -> Moment { moment(reply.text_at(field)) }
 
 fn log(room_id: Int, from: Int = 2, to: Int? = none) -> List<Stretch> {
   json.decode<RoomLog>(report("/rooms/{room_id}/log", from, to).body).stretches
@@ -112,8 +111,8 @@ test "the reports of an ordinary day" {
   with_center(() => {
     an_ordinary_day()
     for path in all_reports {
-      expect time_in(report(path), "start") == moment("2027-03-02T06:00:00Z")
-      expect time_in(report(path), "end") == moment("2027-03-03T06:00:00Z")
+      expect moment_of(report(path), "start") == moment("2027-03-02T06:00:00Z")
+      expect moment_of(report(path), "end") == moment("2027-03-03T06:00:00Z")
     }
 
     clocks = ["00:00", "07:00", "08:00", "11:00", "12:00", "12:30", "16:00", "16:30", "17:00"]
@@ -163,7 +162,7 @@ test "the reports of a night when nobody was signed out" {
     take_steps([(at("07:00"), ann, :arrival(ducks)), (at("08:00"), ada, :arrival(ducks))])
     now = at("06:00", day: 3)
     next_turn_is_at(now + 1us)  // So the present stands still.
-    for path in all_reports { expect time_in(report(path, to: 31), "end") == now }
+    for path in all_reports { expect moment_of(report(path, to: 31), "end") == now }
 
     expect log(ducks).map(stretch => stretch.start)
       == ["00:00", "07:00", "08:00", "21:00"].map(clock => at(clock))
@@ -271,8 +270,8 @@ test "the reports of the day when the clocks go forward leave out who left as it
     ])
     it_is(at("06:00", day: 15))
     for path in all_reports {
-      expect time_in(report(path, from: 14), "start") == moment("2027-03-14T06:00:00Z")
-      expect time_in(report(path, from: 14), "end") == moment("2027-03-15T05:00:00Z")
+      expect moment_of(report(path, from: 14), "start") == moment("2027-03-14T06:00:00Z")
+      expect moment_of(report(path, from: 14), "end") == moment("2027-03-15T05:00:00Z")
     }
 
     expect seconds_of(attendance(from: 14).staff) == [(2, [7200])]

@@ -6,6 +6,7 @@ import server/scenarios { Reply, kill, move_clock, start, wait }
 import server/test_db
 import ./center { add_child, director, ids_in, outcome, with_open_center }
 import ./story { Deed, Line }
+import ./times { days_from_march }
 
 with scenarios
 with Keys, keys.KeyChecks = center.fake_keys()
@@ -63,11 +64,7 @@ type Events = List<Event> where it.size <= 24
 
 // Days are counted from March 1. The clocks go forward during day 13.
 fn day_begins(day: Int) -> Moment {
-  center.first_day("00:00:00") + 24h * day - if day > 13 { 1h } else { 0h }
-}
-
-fn date_of(day: Int) -> time.Date {
-  time.Date.of(2027, 3, 1)?.plus_days(day) else panic("it's a date")
+  times.at("00:00", day: 1) + 24h * day - if day > 13 { 1h } else { 0h }
 }
 
 data Permit { from: Moment, last_day: Int?, revoked_at: Moment? = none }
@@ -138,7 +135,7 @@ fn Model.months(self, one: Someone, at: Moment) -> Int? {
   born_on = if one == :twin and @is_twin_younger { younger_twin } else { try one.born_on }
   [year, month, day] = born_on.split('-').map(part => part.to_int() else panic("it's a number"))
     else panic("it's a date")
-  midnight = time.parse("2027-03-{day.zero_pad(2)}T00:00:00-06:00") else panic("it's a time")
+  midnight = times.at("00:00", day)
   (2027 - year) * 12 + 3 - month - if at < midnight { 1 } else { 0 }
 }
 
@@ -275,7 +272,7 @@ fn Model.toggle_guardian(edit self, child_id: Int, guardian_id: Int) {
 
 fn Model.authorize(edit self, child_id: Int, guardian_id: Int, ahead: DaysAhead?) {
   (soon, last_day) = (@soon(), ahead.map(days => @today() + days))
-  body = json.object().put("last_day", last_day.map(day => date_of(day))).finish()
+  body = json.object().put("last_day", last_day.map(day => days_from_march(day))).finish()
   reply = director().put("/children/{child_id}/guardians/{guardian_id}", body)
 
   var next = copy self
@@ -365,7 +362,7 @@ data Listed is json.Json { id: Int, last_day: time.Date? }
 fn Model.expect_guardians(self, child_id: Int) {
   expected = [1, 2, 3, 4].filter_map(id => {
     permit = try @permit_at(child_id, id, @now())
-    some(Listed { id, last_day: permit.last_day.map(day => date_of(day)) })
+    some(Listed { id, last_day: permit.last_day.map(day => days_from_march(day)) })
   })
 
   reply = director().get("/children/{child_id}/guardians")
@@ -429,7 +426,7 @@ data Period is json.Json { start: Moment, end: Moment }
 fn Model.pieces(self, report: Reply) -> List<Period> {
   Period { start, end } = json.decode<Period>(report.body)
   cuts = @records.values().flat_map(lines => lines.flat_map(line => [line.at, line.at + 14h]))
-    + [0h, 24h, 48h].map(later => center.first_day("00:00:00") + later)
+    + [0, 1, 2].map(day_begins)
     + @strict_table
     + [start, end]
   within = Set.of(cuts).keys().filter(at => start <= at <= end).sorted()
@@ -521,7 +518,7 @@ fn Model.expect_attendance(self, days: Str) {
 // The second day by itself begins and ends with people in the rooms.
 fn Model.expect_reports(self) {
   var periods: List<Text> = ["from=2027-03-01&to=2027-03-31"]
-  if @now() > center.first_day("00:00:00") + 24h { periods.push("from=2027-03-02&to=2027-03-02") }
+  if @now() > day_begins(1) { periods.push("from=2027-03-02&to=2027-03-02") }
   for days in periods {
     for room_id in 1..=2 { @expect_log(room_id, days) }
     @expect_lapses(days)
@@ -536,7 +533,7 @@ fn open_model() -> Model {
   var records = Map.of(Someone.all, one => (one, List<Line>()))
   for (one, room_id) in [(Someone.ann, 1), (Someone.bo, 2)] {
     arrival = director().get("{one.path()}/entries")
-    at = time.parse(arrival.text_at("items.0.at")) else panic("it's a time")
+    at = center.moment_of(arrival, "items.0.at")
     records[one].push(Line { at, deed: :arrival(room_id), id: arrival.int_at("items.0.id") })
   }
 

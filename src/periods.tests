@@ -1,6 +1,5 @@
 import tzdata
-
-fn moment(text: Str) -> Moment { time.parse(text) else panic("it's a time") }
+import ./times { moment }
 
 fn span(start: Str, end: Str) -> Span { Span { start: moment(start), end: moment(end) } }
 

@@ -1,11 +1,11 @@
 // Adults who went home without signing out.
 import keys
-import time
 import server/scenarios { move_clock }
 import ./center {
-  OpenCenter, add_child, director, first_day, history, ids_in, outcome, send, with_empty_center,
+  OpenCenter, add_child, director, history, ids_in, outcome, send, with_empty_center,
 }
 import ./story { Line }
+import ./times { at, moment }
 
 with scenarios
 with Keys, keys.KeyChecks = center.fake_keys()
@@ -44,21 +44,21 @@ fn leave_overnight(open: OpenCenter) {
   ada = add_child("Ada", center.yearling)
   move_clock(27h)
   add_lines("/staff/{open.ann.id}", [
-    Line { at: first_day("07:00:00"), deed: :arrival(open.ducks) },
-    Line { at: first_day("12:00:00"), deed: :break_start },
-    Line { at: first_day("12:30:00"), deed: :break_end(open.ducks) },
+    Line { at: at("07:00", day: 1), deed: :arrival(open.ducks) },
+    Line { at: at("12:00", day: 1), deed: :break_start },
+    Line { at: at("12:30", day: 1), deed: :break_end(open.ducks) },
   ])
-  add_lines("/children/{ada}", [Line { at: first_day("08:00:00"), deed: :arrival(open.ducks) }])
+  add_lines("/children/{ada}", [Line { at: at("08:00", day: 1), deed: :arrival(open.ducks) }])
 }
 
 test "an adult stops counting exactly 14 hours after arriving, and may leave the room that's short" {
   with_empty_center(open => {
     leave_overnight(open)
-    before = history(open.ducks, first_day("20:59:59"))
+    before = history(open.ducks, at("21:00", day: 1) - 1s)
     expect ids_in(before, "adults") == [open.ann.id] and before.json_at("overdue") == "[]"
     expect before.text_at("ratio.status") == "covered"
 
-    after = history(open.ducks, first_day("21:00:00"))
+    after = history(open.ducks, at("21:00", day: 1))
     expect after.json_at("adults") == "[]" and ids_in(after, "overdue") == [open.ann.id]
     expect after.text_at("ratio.status") == "short" and ids_in(after, "children") == [1]
 
@@ -71,10 +71,10 @@ test "a correction that adds a departure and an arrival starts the 14 hours agai
   with_empty_center(open => {
     leave_overnight(open)
     add_lines("/staff/{open.ann.id}", [
-      Line { at: first_day("19:00:00"), deed: :departure },
-      Line { at: first_day("19:01:00"), deed: :arrival(open.ducks) },
+      Line { at: at("19:00", day: 1), deed: :departure },
+      Line { at: at("19:01", day: 1), deed: :arrival(open.ducks) },
     ])
-    then = history(open.ducks, first_day("21:00:00"))
+    then = history(open.ducks, at("21:00", day: 1))
     expect ids_in(then, "adults") == [open.ann.id] and then.text_at("ratio.status") == "covered"
   })
 }
@@ -118,8 +118,7 @@ test "the 14 hours are elapsed time, on the nights when the clocks change too" {
     ("2026-03-07T20:00:00-06:00", "2026-03-08T11:00:00-05:00"),
     ("2026-10-31T20:00:00-05:00", "2026-11-01T09:00:00-06:00"),
   )
-  (some(arrived_at), some(ends_at)) =
-    (time.parse(evening), time.parse(morning)) else panic("they're times")
+  (arrived_at, ends_at) = (moment(evening), moment(morning))
   with_empty_center(open => {
     add_lines("/staff/{open.ann.id}", [Line { at: arrived_at, deed: :arrival(open.ducks) }])
     expect ids_in(history(open.ducks, ends_at - 1us), "adults") == [open.ann.id]

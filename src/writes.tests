@@ -3,7 +3,8 @@ import json
 import keys
 import server/scenarios { Reply, TestClient, kill, move_clock, start }
 import server/test_db
-import ./center { at, director, ids_in, it_is, moment, outcome, send }
+import ./center { director, ids_in, it_is, outcome, send }
+import ./times { at, moment }
 
 with scenarios
 with Keys, keys.KeyChecks = center.fake_keys()
