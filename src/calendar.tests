@@ -2,7 +2,7 @@ import json
 import keys
 import server/scenarios { day, move_clock }
 import ./center { add_child, director, outcome, send, with_open_center }
-import ./story { Line }
+import ./deeds { entry, must_correct, send_correction }
 import ./times { days_from_march, moment }
 
 with scenarios
@@ -25,19 +25,13 @@ test "a child whose day of birth is missing from a month grows older on the 1st 
     ] {
       midnight = moment(midnight_text)
       whose = "/children/{add_child("Kid", born_on)}"
-      var lines = List<Line>()
-      _ = story.correct(
-        whose,
-        edit lines,
-        [],
-        [Line { at: midnight - 1h, deed: :arrival(open.ducks) }],
-      )
+      corrected = send_correction(whose, add: [entry(midnight - 1h, :arrival(open.ducks))])
       for (at, expected) in [(midnight - 1us, months - 1), (midnight, months)] {
         report = director().get("/rooms/{open.ducks}/history?at={at}")
         expect report.int_at("children.0.age_months") == expected
       }
 
-      expect outcome(story.correct(whose, edit lines, copy lines, [])) == "201"
+      must_correct(whose, void: [corrected.int_at("added.0.id")])
     }
   })
 }

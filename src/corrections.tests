@@ -4,21 +4,14 @@ import server/test_db
 import ./center {
   OpenCenter, add_guardian, director, history, ids_in, outcome, send, with_open_center,
 }
-import ./story { Deed, Line }
+import ./deeds { Deed, Sent, entry, must_correct, send_correction }
+import ./story { Line }
 import ./times { at, moment }
 
 with scenarios
 with Keys, keys.KeyChecks = center.fake_keys()
 
 // In each test, entries 1 and 2 are the teachers' arrivals.
-fn amend(whose: Str, void: List<Int>, add: [Text] = []) -> Reply {
-  body = "\{\"reason\":\"A slip\",\"void\":{json.encode(void)},\"add\":[{add.join(",")}]}"
-  director().post("{whose}/corrections", body)
-}
-
-fn entry(when: Moment, action: Action, room_id: Int? = none, guardian_id: Int? = none) -> Text {
-  json.encode(NewEntry { at: when, action, room_id, guardian_id })
-}
 
 fn children_in(room_id: Int, when: Moment) -> Int { history(room_id, when).int_at("children.size") }
 
@@ -26,9 +19,9 @@ test "an arrival in the wrong room is replaced, and the history follows" {
   with_open_center(open => {
     ada = open.admit(center.baby, open.ducks)
     wait(1h)
-    expect outcome(
-      amend("/children/{ada}", [3], [entry(at("03:10", day: 1), :arrival, open.bears)])
-    ) == "201"
+    must_correct("/children/{ada}", void: [3], add: [
+      entry(at("03:10", day: 1), :arrival(open.bears)),
+    ])
     expect children_in(open.ducks, at("03:05", day: 1)) == 0
       and children_in(open.ducks, at("03:30", day: 1)) == 0
     expect children_in(open.bears, at("03:05", day: 1)) == 0
@@ -36,7 +29,7 @@ test "an arrival in the wrong room is replaced, and the history follows" {
     expect director().get("/corrections").text_at("items.0.reason") == "A slip"
 
     expect outcome(send("/children/{ada}/move", open.ducks)) == "201"
-    expect outcome(amend("/children/{ada}", [3])) == "no_such_entry"
+    expect outcome(send_correction("/children/{ada}", void: [3])) == "no_such_entry"
   })
 }
 
@@ -46,20 +39,22 @@ test "a correction can't put someone in two rooms, or leave a step with nothing 
     wait(1h)
     _ = send("{ada}/move", open.bears)
     for when in [at("02:00", day: 1), at("03:30", day: 1)] {
-      expect outcome(amend(ada, [], [entry(when, :arrival, open.bears)])) == "out_of_place"
+      expect outcome(send_correction(ada, add: [entry(when, :arrival(open.bears))]))
+        == "out_of_place"
     }
 
     at_once = [
-      entry(at("03:30", day: 1), :arrival, open.bears),
-      entry(at("03:30", day: 1), :move, open.ducks),
+      entry(at("03:30", day: 1), :arrival(open.bears)),
+      entry(at("03:30", day: 1), :move(open.ducks)),
     ]
-    expect outcome(amend(ada, [3], at_once)) == "same_moment"
-    expect outcome(amend(ada, [3])) == "out_of_place"
-    expect outcome(amend(ada, [], [entry(at("03:30", day: 1), :break_start)])) == "out_of_place"
+    expect outcome(send_correction(ada, void: [3], add: at_once)) == "same_moment"
+    expect outcome(send_correction(ada, void: [3])) == "out_of_place"
+    expect outcome(send_correction(ada, add: [entry(at("03:30", day: 1), :break_start)]))
+      == "out_of_place"
     expect children_in(open.ducks, at("03:30", day: 1)) == 1
     expect director().get("/corrections").int_at("items.size") == 0
 
-    expect outcome(amend(ada, [3, 4])) == "201"
+    must_correct(ada, void: [3, 4])
     expect children_in(open.ducks, at("03:30", day: 1)) == 0
   })
 }
@@ -72,14 +67,12 @@ test "a forgotten pickup needs a guardian who was authorized at its time" {
     _ = director().delete("/children/{ada}/guardians/{former}")
     later = add_guardian("Mae", ada)
     wait(1h)
-    for (when, guardian_id) in [(at("03:30", day: 1), later), (at("04:30", day: 1), former)] {
-      expect outcome(amend("/children/{ada}", [], [entry(when, :pickup, guardian_id: guardian_id)]))
-        == "not_authorized"
+    for (clock, guardian_id) in [("03:30", later), ("04:30", former)] {
+      pickup = entry(at(clock, day: 1), :pickup(guardian_id))
+      expect outcome(send_correction("/children/{ada}", add: [pickup])) == "not_authorized"
     }
 
-    expect outcome(
-      amend("/children/{ada}", [], [entry(at("03:30", day: 1), :pickup, guardian_id: former)])
-    ) == "201"
+    must_correct("/children/{ada}", add: [entry(at("03:30", day: 1), :pickup(former))])
     expect children_in(open.ducks, at("03:29", day: 1)) == 1
       and children_in(open.ducks, at("03:30", day: 1)) == 0
   })
@@ -113,7 +106,7 @@ test "a correction says whose record it changed, how, and who made it" {
     id = director().post("/staff", `{"name":"Deputy","role":"director"}`).int_at("id")
     deputy = center.with_token("Deputy", director().post("/staff/{id}/token", "").text_at("token"))
     _ = deputy.post("/children/1/birth_date", `{"reason":"Typo","born_on":"2026-09-01"}`)
-    _ = deputy.post("/staff/{open.bo.id}/corrections", `{"reason":"Out sick","void":[2]}`)
+    _ = send_correction("/staff/{open.bo.id}", void: [2], by: deputy)
 
     made = director().get("/corrections")
     expect made.int_at("items.0.child_id") == 1 and made.int_at("items.0.made_by") == id
@@ -126,7 +119,8 @@ test "a break that was taken without asking is recorded, and shows the room as s
   with_open_center(open => {
     _ = open.admit(center.baby, open.ducks)
     wait(1h)
-    corrected = amend("/staff/{open.ann.id}", [], [entry(at("03:30", day: 1), :break_start)])
+    corrected =
+      send_correction("/staff/{open.ann.id}", add: [entry(at("03:30", day: 1), :break_start)])
     expect corrected.int_at("shortages.0.room_id") == open.ducks
     expect outcome(open.ann.step("break_end", open.ducks)) == "201"
     expect history(open.ducks, at("03:45", day: 1)).text_at("ratio.status") == "short"
@@ -136,14 +130,14 @@ test "a break that was taken without asking is recorded, and shows the room as s
 test "a correction has to be about the past of the person that it names" {
   with_open_center(open => {
     wait(1h)
-    expect outcome(amend("/staff/{open.ann.id}", [2])) == "no_such_entry"
-    expect outcome(amend("/staff/{open.ann.id}", [])) == "400"
-    expect outcome(amend("/staff/{open.ann.id}", [], [entry(at("05:00", day: 1), :departure)]))
-      == "400"
-    expect outcome(amend("/staff/{open.ann.id}", [], [entry(at("03:30", day: 1), :move)])) == "400"
-    expect outcome(amend("/staff/{open.ann.id}", [], [entry(at("03:30", day: 1), :move, 99)]))
-      == "404"
-    expect outcome(amend("/children/99", [], [entry(at("03:30", day: 1), :arrival, 1)])) == "404"
+    (ann, past, future) = ("/staff/{open.ann.id}", at("03:30", day: 1), at("05:00", day: 1))
+    nowhere = Sent { ..entry(past, :move(open.bears)), room_id: none }
+    expect outcome(send_correction(ann, void: [2])) == "no_such_entry"
+    expect outcome(send_correction(ann)) == "400"
+    expect outcome(send_correction(ann, add: [entry(future, :departure)])) == "400"
+    expect outcome(send_correction(ann, add: [nowhere])) == "400"
+    expect outcome(send_correction(ann, add: [entry(past, :move(99))])) == "404"
+    expect outcome(send_correction("/children/99", add: [entry(past, :arrival(1))])) == "404"
   })
 }
 
@@ -164,24 +158,24 @@ test "a correction is checked against the entries next to it, and not the first 
   with_open_center(open => {
     ann = "/staff/{open.ann.id}"
     night = [
-      entry(at("00:00", day: 1) - 1h, :arrival, open.ducks),
-      entry(at("00:00", day: 1), :move, open.bears),
+      entry(at("00:00", day: 1) - 1h, :arrival(open.ducks)),
+      entry(at("00:00", day: 1), :move(open.bears)),
       entry(at("01:00", day: 1), :break_start),
       entry(at("02:00", day: 1), :departure),
     ]
-    expect outcome(amend(ann, [], night)) == "201"
+    must_correct(ann, add: night)
 
     // At 00:30 she was with the Bears, and her break and her 03:00 arrival were still to come.
-    expect outcome(amend(ann, [], [entry(at("00:30", day: 1), :move, open.bears)]))
-      == "out_of_place"
-    expect outcome(amend(ann, [], [entry(at("00:30", day: 1), :departure)])) == "out_of_place"
-    expect outcome(amend(ann, [], [entry(at("00:30", day: 1), :move, open.ducks)])) == "201"
+    when = at("00:30", day: 1)
+    expect outcome(send_correction(ann, add: [entry(when, :move(open.bears))])) == "out_of_place"
+    expect outcome(send_correction(ann, add: [entry(when, :departure)])) == "out_of_place"
+    must_correct(ann, add: [entry(when, :move(open.ducks))])
   })
 }
 
 // ## Every small correction to one day
 
-const deeds: List<Deed> = [
+const all_deeds: List<Deed> = [
   :arrival(1),
   :arrival(2),
   :move(1),
@@ -231,7 +225,7 @@ test "a correction is taken exactly when the person's whole record would still m
     expect outcome(story.correct(whose, edit lines, [], written)) == "201"
 
     for hour in 1..=11 {
-      for deed in deeds {
+      for deed in all_deeds {
         try_out(whose, edit lines, [], [Line { at: opening + 1h * hour, deed }])
       }
     }
@@ -247,7 +241,7 @@ test "a correction is taken exactly when the person's whole record would still m
         try_out(whose, edit lines, [wrong], [Line { at: opening + 1h * hour, deed: wrong.deed }])
       }
 
-      for deed in deeds {
+      for deed in all_deeds {
         wrong = copy lines[i]
         try_out(whose, edit lines, [wrong], [Line { at: wrong.at, deed }])
       }
@@ -265,10 +259,10 @@ fn set_birth_date(whose: Str, born_on: Str) -> Reply {
 test "a mistyped year can't put a child in a room before their birth" {
   with_open_center(open => {
     ada = "/children/{center.add_child("Ada", center.baby)}"
-    arrival = `{"at":"2026-02-26T15:00:00Z","action":"arrival","room_id":1}`
-    expect outcome(amend(ada, [], [arrival])) == "before_birth"
+    mistyped = entry(moment("2026-02-26T15:00:00Z"), :arrival(open.ducks))
+    expect outcome(send_correction(ada, add: [mistyped])) == "before_birth"
 
-    expect outcome(amend(ada, [], [arrival.replace("2026", "2027")])) == "201"
+    must_correct(ada, add: [entry(moment("2027-02-26T15:00:00Z"), :arrival(open.ducks))])
     expect outcome(set_birth_date(ada, "2027-02-27")) == "before_birth"
     expect director().get("/rooms/{open.ducks}").int_at("children.0.age_months") == 6
   })
@@ -286,10 +280,10 @@ test "corrections are taken exactly when no entry would be before the child's bi
   set_time_limit(2m)
   with_open_center(open => {
     // An older child and the adult who shares Ada's id were here before her, which is no fault.
-    early = `{"at":"2027-01-01T15:00:00Z","action":"arrival","room_id":1}`
+    early = entry(moment("2027-01-01T15:00:00Z"), :arrival(open.ducks))
     cy = center.add_child("Cy", center.toddler)
-    expect outcome(amend("/children/{cy}", [], [early])) == "201"
-    expect outcome(amend("/staff/{open.ann.id}", [1], [early])) == "201"
+    must_correct("/children/{cy}", add: [early])
+    must_correct("/staff/{open.ann.id}", void: [1], add: [early])
 
     ada = "/children/{center.add_child("Ada", "2027-01-11")}"
     var born = 11, lines = List<Line>()
@@ -316,10 +310,6 @@ fn midnight(day: Int) -> Moment { moment("2027-01-{day}T00:00:00-06:00") }
 
 // ## A child who left without an authorized pickup
 
-fn exit_at(when: Moment, ids: Str = "") -> Text {
-  "\{\"at\":\"{when}\",\"action\":\"unauthorized_exit\"{ids}}"
-}
-
 // It's 16:00. Ann has been with the Ducks since 07:00, and Ben since 08:00.
 fn with_ben(scene: fn(OpenCenter, Str)) {
   center.with_empty_center(open => {
@@ -334,7 +324,7 @@ fn with_ben(scene: fn(OpenCenter, Str)) {
 
 test "the director records that a child left without an authorized pickup, and can void that" {
   with_ben((open, ben) => {
-    corrected = amend(ben, [], [exit_at(at("15:00", day: 1))])
+    corrected = send_correction(ben, add: [entry(at("15:00", day: 1), :unauthorized_exit)])
     expect outcome(corrected) == "201"
     expect ids_in(history(open.ducks, at("15:00", day: 1) - 1s), "children") == [1]
     expect history(open.ducks, at("15:00", day: 1)).json_at("children") == "[]"
@@ -345,7 +335,7 @@ test "the director records that a child left without an authorized pickup, and c
     expect director().get("{ben}/guardians").json_at("items") == "[]"
     expect outcome(open.ann.step("departure")) == "201"
 
-    voided = amend(ben, [newest.id])
+    voided = send_correction(ben, void: [newest.id])
     expect voided.int_at("shortages.0.room_id") == open.ducks
     expect ids_in(director().get("/rooms/{open.ducks}"), "children") == [1]
   })
@@ -353,17 +343,21 @@ test "the director records that a child left without an authorized pickup, and c
 
 test "an unauthorized exit is only a child's, from a room, in a director's correction" {
   with_ben((open, ben) => {
-    expect outcome(amend(ben, [], [exit_at(at("07:30", day: 1))])) == "out_of_place"
-    expect outcome(amend("/staff/{open.ann.id}", [], [exit_at(at("15:00", day: 1))]))
-      == "out_of_place"
+    exit = entry(at("15:00", day: 1), :unauthorized_exit)
+    too_soon = entry(at("07:30", day: 1), :unauthorized_exit)
+    too_late = entry(at("17:00", day: 1), :unauthorized_exit)
+    expect outcome(send_correction(ben, add: [too_soon])) == "out_of_place"
+    expect outcome(send_correction("/staff/{open.ann.id}", add: [exit])) == "out_of_place"
     mae = add_guardian("Mae", 1)
-    for ids in [",\"guardian_id\":{mae}", ",\"room_id\":{open.ducks}"] {
-      expect outcome(amend(ben, [], [exit_at(at("15:00", day: 1), ids)])) == "400"
+    for with_id in [
+      Sent { ..copy exit, guardian_id: mae },
+      Sent { ..copy exit, room_id: open.ducks },
+    ] {
+      expect outcome(send_correction(ben, add: [with_id])) == "400"
     }
 
-    expect outcome(amend(ben, [], [exit_at(at("17:00", day: 1))])) == "400"
-    body = "\{\"reason\":\"His uncle took him\",\"add\":[{exit_at(at("15:00", day: 1))}]}"
-    expect outcome(open.ann.client.post("{ben}/corrections", body)) == "403"
+    expect outcome(send_correction(ben, add: [too_late])) == "400"
+    expect outcome(send_correction(ben, add: [exit], by: open.ann.client)) == "403"
     expect outcome(director().post("{ben}/unauthorized_exit", "")) == "404"
     expect test_db.rows("select action from entry") == [[some("arrival")], [some("arrival")]]
     expect director().get("/corrections").json_at("items") == "[]"

@@ -6,6 +6,8 @@ import server/test_db
 import ./center { add_child, add_guardian, director, with_open_center }
 import ./main
 import ./steps { Person }
+import ./deeds { entry, must_correct, send_correction }
+import ./times { moment }
 
 with scenarios
 with Keys, keys.KeyChecks = center.fake_keys()
@@ -59,7 +61,7 @@ test "the database takes an unauthorized exit only for a child, in a correction,
   with_open_center(open => {
     ada = open.admit(center.baby, open.ducks)
     mae = add_guardian("Mae", ada)
-    void_entry("/staff/{open.bo.id}", 2)
+    must_correct("/staff/{open.bo.id}", void: [2])
     expect add_exit(Person.child(ada), added_in: none) == "entry_check1"
     expect add_exit(Person.adult(open.ann.id), added_in: 1) == "entry_check2"
     expect add_exit(Person.child(ada), added_in: 1, guardian_id: mae) == "entry_check4"
@@ -95,7 +97,7 @@ test "the database refuses to lose or rewrite the past" {
 
 test "the database lets an entry be voided once, and changed in no other way" {
   with_open_center(_ => {
-    _ = director().post("/staff/2/corrections", `{"reason":"She was out sick","void":[1]}`)
+    must_correct("/staff/2", void: [1])
     expect refuser("update entry set voided_in = null where id = 1") == "entry_is_only_voided"
     expect refuser("update entry set room_id = 1 where id = 2") == "entry_is_only_voided"
     expect refuser("update correction set reason = 'None'") == "correction_is_final"
@@ -175,7 +177,7 @@ test "the database refuses an end that would leave a pickup unauthorized, unless
     expect end_after_last_turn(0s) == "last_day_follows_pickups"
     expect end_after_last_turn(1us) is none and end_after_last_turn(1h) is none
 
-    void_entry("/children/{ada}", pickup.int_at("id"))
+    must_correct("/children/{ada}", void: [pickup.int_at("id")])
     expect end_after_last_turn(0s - 1h) is none
   })
 }
@@ -240,23 +242,18 @@ test "the database refuses one child too many, by the limit for the youngest" {
   })
 }
 
-fn void_entry(whose: Str, id: Int) {
-  body = "\{\"reason\":\"A slip\",\"void\":[{id}]}"
-  expect director().post("{whose}/corrections", body).status() == 201
-}
-
 test "the database counts no voided entry, and lets a short room be helped" {
   with_open_center(open => {
     (ann, bo) = (Person.adult(open.ann.id), Person.adult(open.bo.id))
     for _ in 0..2 { _ = open.admit(center.baby, open.ducks) }
     mistake = open.bo.step("move", open.ducks).int_at("id")
-    void_entry("/staff/{bo.id}", mistake)
+    must_correct("/staff/{bo.id}", void: [mistake])
     expect force(ann, "break_start") == short
 
     cy = "/children/{add_child("Cy", center.baby)}"
     arrival = center.send("{cy}/arrival", open.bears).int_at("id")
     expect force(bo, "break_start") == short
-    void_entry(cy, arrival)
+    must_correct(cy, void: [arrival])
     expect force(bo, "break_start") is none
 
     _ = center.set_ratios([(7, 1)])
@@ -281,7 +278,10 @@ test "the database counts an adult for 14 hours from their latest arrival, and t
     // Neither a move nor an arrival that's been voided starts her hours again.
     move_clock(1h)
     mistakes = [open.ann.step("departure"), open.ann.step("arrival", open.bears)]
-    for mistake in reverse mistakes { void_entry("/staff/{ann.id}", mistake.int_at("id")) }
+    for mistake in reverse mistakes {
+      must_correct("/staff/{ann.id}", void: [mistake.int_at("id")])
+    }
+
     _ = open.ann.step("move", open.ducks)
 
     force_next_at(ends_at - 1us)
@@ -355,8 +355,8 @@ test "entries from before adults could be overdue are judged by that rule, and c
       expect center.ids_in(ducks, "overdue") == [2] and ducks.text_at("ratio.status") == "short"
       expect director().post("/staff/2/departure", "").status() == 201
 
-      exit = `{"reason":"His uncle took him","add":[{"at":"2027-02-28T21:00:00Z","action":"unauthorized_exit"}]}`
-      expect director().post("/children/1/corrections", exit).json_at("shortages") == "[]"
+      exit = entry(moment("2027-02-28T21:00:00Z"), :unauthorized_exit)
+      expect send_correction("/children/1", add: [exit]).json_at("shortages") == "[]"
     },
   )
 }

@@ -6,7 +6,7 @@ import ./center {
   Teacher, add_child, add_guardian, director, it_is, next_turn_is_at, outcome, send,
   with_open_center, with_server,
 }
-import ./story { Line }
+import ./deeds { Deed, entry, must_correct, send_correction }
 import ./times { at, moment }
 
 with scenarios
@@ -130,13 +130,12 @@ fn listed(kid: Kid = :ada) -> Text {
 
 fn pick_up(when: Moment, kid: Kid = :ada, by: Adult = :ned) -> Text {
   next_turn_is_at(when)
-  outcome(director().post("/children/{kid.id}/pickup", story.Deed.pickup(by.id).body()))
+  outcome(director().post("/children/{kid.id}/pickup", Deed.pickup(by.id).body()))
 }
 
+// Ned's pickup of Ada, recorded afterward.
 fn add_neds_pickup(when: Moment) -> Text {
-  var lines = List<Line>()
-  pickup = Line { at: when, deed: :pickup(Adult.ned.id) }
-  outcome(story.correct("/children/1", edit lines, [], [pickup]))
+  outcome(send_correction("/children/1", add: [entry(when, :pickup(Adult.ned.id))]))
 }
 
 test "a last day is listed with the child's guardians alone, and lasts to its final moment" {
@@ -277,9 +276,7 @@ test "a last day can't come before a pickup that's on record, until that's corre
     expect listed() == "Mae, Ned"
 
     id = director().get("/children/1/entries").int_at("items.0.id")
-    var lines: List<Line> = [Line { at: when, deed: :pickup(Adult.ned.id), id }]
-    exit = Line { at: when, deed: :unauthorized_exit }
-    expect outcome(story.correct("/children/1", edit lines, copy lines, [exit])) == "201"
+    must_correct("/children/1", void: [id], add: [entry(when, :unauthorized_exit)])
     expect outcome(allow("2027-03-05")) == "204"
     expect listed() == "Mae"
   })

@@ -3,7 +3,7 @@ import keys
 import tasks
 import server/scenarios { Reply, move_clock }
 import ./center { behind_the_routes, director, it_is, moment_of, next_turn_is_at, outcome }
-import ./story { Deed, Line }
+import ./deeds { Deed, entry, must_correct }
 import ./times { at, moment }
 
 with scenarios
@@ -47,14 +47,6 @@ fn take_steps(taken: [(Moment, Str, Deed)]) {
 fn move_ann_and_ada() {
   to_bears = `{"children":[{"id":1,"room_id":2}],"staff":[{"id":2,"room_id":2}]}`
   expect director().post("/moves", to_bears).status() == 201
-}
-
-// Entries are numbered from 1, in the order in which they're made.
-fn correct(whose: Str, void: [Int] = [], add: [(Moment, Deed)] = []) {
-  var lines = List<Line>()
-  voided = void.map(id => Line { at: Moment.epoch(), deed: :departure, id })
-  added = add.map(((when, deed)) => Line { at: when, deed })
-  expect outcome(story.correct(whose, edit lines, voided, added)) == "201"
 }
 
 fn report(path: Str, from: Int = 2, to: Int? = none) -> Reply {
@@ -136,21 +128,21 @@ test "the reports of an ordinary day" {
 test "the reports go by the record as it's now corrected" {
   with_center(() => {
     an_ordinary_day()
-    correct(bo, void: [3], add: [(at("12:10"), :arrival(ducks))])
+    must_correct(bo, void: [3], add: [entry(at("12:10"), :arrival(ducks))])
     expect log(ducks).size == 9
     expect lapses_on() == [lapse(ducks, at("12:00"), at("12:10"), 600)]
     expect seconds_of(attendance().staff) == [(2, [32400]), (3, [17400])]
     expect corrected_of(attendance().staff) == [false, true]
 
-    correct(bo, void: [9], add: [(at("12:00"), :arrival(ducks))])
+    must_correct(bo, void: [9], add: [entry(at("12:00"), :arrival(ducks))])
     expect log(ducks).size == 8 and lapses_on().is_empty()
 
-    correct(bo, void: [10], add: [(at("12:00") + 1us, :arrival(ducks))])
+    must_correct(bo, void: [10], add: [entry(at("12:00") + 1us, :arrival(ducks))])
     expect log(ducks)[3].end == at("12:00") + 1us
     expect lapses_on() == [lapse(ducks, at("12:00"), at("12:00") + 1us, 0)]
     expect seconds_of(attendance().staff) == [(2, [32400]), (3, [17999])]
 
-    correct(ann, void: [4, 5])
+    must_correct(ann, void: [4, 5])
     expect log(ducks).size == 7 and lapses_on().is_empty()
     expect seconds_of(attendance().staff) == [(2, [34200]), (3, [17999])]
     expect corrected_of(attendance().staff) == [true, true]
@@ -205,10 +197,13 @@ test "a lapse is reported whole, however its people change" {
   first_band = each(0, 6)
   with_center(first_band, () => {
     it_is(at("06:00", day: 3))
-    correct(ada, add: [(at("09:00"), :arrival(bears)), (at("10:00"), :pickup(mae))])
-    correct(ben, add: [(at("09:10"), :arrival(bears)), (at("10:00"), :pickup(mae))])
-    correct(cal, add: [(at("09:20"), :arrival(bears)), (at("09:40"), :unauthorized_exit)])
-    correct(bo, add: [(at("09:30"), :arrival(bears))])
+    must_correct(ada, add: [entry(at("09:00"), :arrival(bears)), entry(at("10:00"), :pickup(mae))])
+    must_correct(ben, add: [entry(at("09:10"), :arrival(bears)), entry(at("10:00"), :pickup(mae))])
+    must_correct(cal, add: [
+      entry(at("09:20"), :arrival(bears)),
+      entry(at("09:40"), :unauthorized_exit),
+    ])
+    must_correct(bo, add: [entry(at("09:30"), :arrival(bears))])
     if first_band == 0 {
       expect lapses_on() == [lapse(bears, at("09:00"), at("09:40"), 2400, adults_missing: 2)]
     } else {
@@ -226,9 +221,15 @@ test "lapses are reported by start and then room, with what they lacked within t
     (start, end) = (at("00:00"), at("00:00", day: 3))
     it_is(at("06:00", day: 3))
     before_any_table = at("01:00", day: 1)
-    correct(ada, add: [(before_any_table, :arrival(bears)), (at("09:00"), :move(ducks))])
-    correct(ben, add: [(at("22:00", day: 1), :arrival(ducks)), (at("08:00"), :pickup(mae))])
-    for child in [eve, cal] { correct(child, add: [(end, :arrival(ducks))]) }
+    must_correct(ada, add: [
+      entry(before_any_table, :arrival(bears)),
+      entry(at("09:00"), :move(ducks)),
+    ])
+    must_correct(ben, add: [
+      entry(at("22:00", day: 1), :arrival(ducks)),
+      entry(at("08:00"), :pickup(mae)),
+    ])
+    for child in [eve, cal] { must_correct(child, add: [entry(end, :arrival(ducks))]) }
     expect lapses_on() == [
       lapse(ducks, start, at("08:00"), 28800),
       lapse(bears, start, at("09:00"), 32400),
@@ -281,7 +282,7 @@ test "the reports of the day when the clocks go forward leave out who left as it
 test "a reported birthday is at midnight after the clocks have gone forward too" {
   with_center(() => {
     it_is(at("06:00", day: 16))
-    correct(ada, add: [(at("08:00"), :arrival(ducks))])
+    must_correct(ada, add: [entry(at("08:00"), :arrival(ducks))])
     expect log(ducks, from: 13, to: 15)
         .map(one => (one.start, one.state.value.ratio.youngest_months))
       == [(at("00:00", day: 13), some(5)), (moment("2027-03-15T00:00:00-05:00"), some(6))]
@@ -330,7 +331,7 @@ test "a report has the true ends of a visit that outlasts it, and any correction
     expect seconds_of(attendance().staff) == [(2, [32400])]
     expect corrected_of(attendance().staff) == [false]
 
-    correct(ann, add: [(at("21:00", day: added_on), :move(bears))])
+    must_correct(ann, add: [entry(at("21:00", day: added_on), :move(bears))])
     visit = attendance().staff[0].visits[0]
     expect visit.arrived_at == at("20:00", day: 1) and visit.left_at == at("22:00", day: 3)
     expect visit.corrected
@@ -363,7 +364,7 @@ test "a voided entry marks a reported visit from its arrival to its end, both in
     take_steps([(arrived_at, ann, :arrival(ducks)), (left_at, ann, :departure)])
 
     // Eve has the same id as Ann.
-    correct(eve, add: [(at("09:00"), :arrival(ducks))])
+    must_correct(eve, add: [entry(at("09:00"), :arrival(ducks))])
     behind_the_routes("""
       insert into entry (staff_id, action, at, recorded_by, added_in, voided_in)
       values (2, 'departure', {voided_at}, 1, 1, 1)
@@ -375,7 +376,7 @@ test "a voided entry marks a reported visit from its arrival to its end, both in
 test "at the very first moment of a day, its reports list nothing" {
   with_center(() => {
     it_is(at("12:00"))
-    correct(ada, add: [(at("08:00"), :arrival(ducks))])
+    must_correct(ada, add: [entry(at("08:00"), :arrival(ducks))])
     next_turn_is_at(at("00:00", day: 3) + 1us)
     expect log(ducks, from: 3).is_empty() and lapses_on(from: 3).is_empty()
     expect attendance(from: 3).children.is_empty()
@@ -419,7 +420,7 @@ test "reports that race a correction have all of it or none" {
     before = all_reports.map(path => report(path).body)
     (raced, _) = tasks.all(
       () => reports_after(head_start),
-      () => correct(ada, void: [2], add: [(at("06:00"), :arrival(bears))]),
+      () => must_correct(ada, void: [2], add: [entry(at("06:00"), :arrival(bears))]),
     )
 
     for i, path in all_reports {

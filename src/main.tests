@@ -5,7 +5,8 @@ import time
 import server/scenarios { Reply, kill, move_clock, start, wait }
 import server/test_db
 import ./center { add_child, director, ids_in, outcome, with_open_center }
-import ./story { Deed, Line }
+import ./deeds { Deed }
+import ./story { Line }
 import ./times { days_from_march }
 
 with scenarios

@@ -1,6 +1,7 @@
 import keys
 import server/scenarios { day, kill, start, wait }
 import ./center { add_guardian, director, history, outcome, send, with_open_center }
+import ./deeds { must_correct }
 
 with scenarios
 with Keys, keys.KeyChecks = center.fake_keys()
@@ -73,8 +74,7 @@ test "a person's entries are listed newest first, and a voided one stays on the 
   with_open_center(open => {
     ada = open.admit(center.baby, open.ducks)
     mistake = send("/children/{ada}/move", open.bears).int_at("id")
-    _ = director()
-      .post("/children/{ada}/corrections", "\{\"reason\":\"Not her\",\"void\":[{mistake}]}")
+    must_correct("/children/{ada}", void: [mistake])
 
     newest = director().get("/children/{ada}/entries?limit=1")
     expect newest.int_at("items.0.id") == mistake and newest.int_at("items.0.voided_in") == 1

@@ -4,7 +4,7 @@ import server/scenarios { move_clock }
 import ./center {
   OpenCenter, add_child, director, history, ids_in, outcome, send, with_empty_center,
 }
-import ./story { Line }
+import ./deeds { entry, must_correct }
 import ./times { at, moment }
 
 with scenarios
@@ -34,21 +34,16 @@ test "a forgotten sign-out covers no room the next day" {
   })
 }
 
-fn add_lines(whose: Str, added: [Line]) {
-  var lines = List<Line>()
-  expect outcome(story.correct(whose, edit lines, [], added)) == "201"
-}
-
 // Ann and Ada came to the Ducks' room yesterday, and neither was signed out.
 fn leave_overnight(open: OpenCenter) {
   ada = add_child("Ada", center.yearling)
   move_clock(27h)
-  add_lines("/staff/{open.ann.id}", [
-    Line { at: at("07:00", day: 1), deed: :arrival(open.ducks) },
-    Line { at: at("12:00", day: 1), deed: :break_start },
-    Line { at: at("12:30", day: 1), deed: :break_end(open.ducks) },
+  must_correct("/staff/{open.ann.id}", add: [
+    entry(at("07:00", day: 1), :arrival(open.ducks)),
+    entry(at("12:00", day: 1), :break_start),
+    entry(at("12:30", day: 1), :break_end(open.ducks)),
   ])
-  add_lines("/children/{ada}", [Line { at: at("08:00", day: 1), deed: :arrival(open.ducks) }])
+  must_correct("/children/{ada}", add: [entry(at("08:00", day: 1), :arrival(open.ducks))])
 }
 
 test "an adult stops counting exactly 14 hours after arriving, and may leave the room that's short" {
@@ -70,9 +65,9 @@ test "an adult stops counting exactly 14 hours after arriving, and may leave the
 test "a correction that adds a departure and an arrival starts the 14 hours again" {
   with_empty_center(open => {
     leave_overnight(open)
-    add_lines("/staff/{open.ann.id}", [
-      Line { at: at("19:00", day: 1), deed: :departure },
-      Line { at: at("19:01", day: 1), deed: :arrival(open.ducks) },
+    must_correct("/staff/{open.ann.id}", add: [
+      entry(at("19:00", day: 1), :departure),
+      entry(at("19:01", day: 1), :arrival(open.ducks)),
     ])
     then = history(open.ducks, at("21:00", day: 1))
     expect ids_in(then, "adults") == [open.ann.id] and then.text_at("ratio.status") == "covered"
@@ -120,7 +115,7 @@ test "the 14 hours are elapsed time, on the nights when the clocks change too" {
   )
   (arrived_at, ends_at) = (moment(evening), moment(morning))
   with_empty_center(open => {
-    add_lines("/staff/{open.ann.id}", [Line { at: arrived_at, deed: :arrival(open.ducks) }])
+    must_correct("/staff/{open.ann.id}", add: [entry(arrived_at, :arrival(open.ducks))])
     expect ids_in(history(open.ducks, ends_at - 1us), "adults") == [open.ann.id]
     expect ids_in(history(open.ducks, ends_at), "overdue") == [open.ann.id]
   })

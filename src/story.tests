@@ -1,44 +1,9 @@
 // One person's whole record, judged from its first line to its last. The tests compare the service
 // with this, so it calls none of the service's rules.
-import json
 import server/scenarios { Reply }
-import ./center
-
-pub type Deed =
-  | arrival(room_id: Int)
-  | move(room_id: Int)
-  | break_start
-  | break_end(room_id: Int)
-  | departure
-  | pickup(guardian_id: Int)
-  | unauthorized_exit
+import ./deeds { Deed }
 
 pub data Line { at: Moment, deed: Deed, id: Int = 0 }
-
-pub fn Deed.room_id(self) -> Int? {
-  if self is :arrival(id) | :move(id) | :break_end(id) { id } else { none }
-}
-
-pub fn Deed.action(self) -> Str {
-  match self {
-    :arrival(_) => "arrival"
-    :move(_) => "move"
-    :break_start => "break_start"
-    :break_end(_) => "break_end"
-    :departure => "departure"
-    :pickup(_) => "pickup"
-    :unauthorized_exit => "unauthorized_exit"
-  }
-}
-
-// What's sent to take this step at the desk.
-pub fn Deed.body(self) -> Text {
-  if self is :pickup(guardian_id) {
-    return json.object().put("guardian_id", guardian_id).finish()
-  }
-
-  @room_id().map(id => center.to_room(id)) else ""
-}
 
 // Someone who has never come is taken to have departed.
 pub fn may_follow(is_child: Bool, last: Deed, next: Deed) -> Bool {
@@ -60,22 +25,11 @@ pub fn fault(is_child: Bool, lines: [Line]) -> Text? {
   none
 }
 
-data Sent is json.Json { at: Moment, action: Text, room_id: Int?, guardian_id: Int? }
-
-fn Line.sent(self) -> Sent {
-  guardian_id = if @deed is :pickup(id) { some(id) } else { none }
-  Sent { at: @at, action: @deed.action(), room_id: @deed.room_id(), guardian_id }
-}
-
-// Sends a correction, and if it's taken, makes the same change to `lines`.
+// For a test that follows a record through several corrections. This sends one, and if it's taken,
+// makes the same change to `lines`.
 pub fn correct(whose: Str, edit lines: List<Line>, void: [Line], add: [Line]) -> Reply {
   ids = void.map(line => line.id)
-  body = json.object()
-    .put("reason", "A slip")
-    .put("void", ids)
-    .put("add", add.map(line => line.sent()))
-    .finish()
-  reply = center.director().post("{whose}/corrections", body)
+  reply = deeds.send_correction(whose, ids, add.map(line => deeds.entry(line.at, line.deed)))
   if reply.status() == 201 {
     lines.retain(line => not ids.has(line.id))
     for i, line in add {
