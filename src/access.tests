@@ -31,7 +31,7 @@ fn set_up(name: Str) -> Customer {
   _ = send("/children/{child}/move", second)
   pickup = teacher.release(child, guardian)
   _ = teacher.step("departure")
-  _ = director().post("/children/{child}/birth_date", `{"reason":"Typo","born_on":"2026-08-01"}`)
+  _ = center.set_birth_date(child, "2026-08-01")
   _ = director().get("/rooms/{first}/history?at={center.moment_of(pickup)}")
   for report in ["/rooms/{first}/log", "/lapses", "/attendance"] {
     _ = director().get("{report}?from=2027-03-01&to=2027-03-01")

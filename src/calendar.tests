@@ -1,4 +1,3 @@
-import json
 import keys
 import server/scenarios { day, move_clock }
 import ./center { add_child, director, outcome, send, with_open_center }
@@ -89,9 +88,7 @@ test "wherever the clock has been, ages go by the date that it shows now" (setti
       expect director().get("/rooms/{open.ducks}").int_at("ratio.youngest_months") == months
 
       _ = add_child("Newborn", "{today}")
-      unborn =
-        json.object().put("name", "Due").put("born_on", "{days_from_march(days + 1)}").finish()
-      expect director().post("/children", unborn).text_at("code") == "not_born"
+      expect center.enroll("Due", "{days_from_march(days + 1)}").text_at("code") == "not_born"
     }
   })
 }

@@ -27,15 +27,23 @@ pub fn with_token(name: Str, token: Str) -> TestClient {
 
 pub fn director() -> TestClient { with_token("director", director_token) }
 
+pub fn under(key: Str, client: TestClient = director()) -> TestClient {
+  client.with_header("idempotency-key", key)
+}
+
 pub data Teacher { id: Int, client: TestClient }
+
+pub fn Teacher.under(self, key: Str) -> Teacher { Teacher { id: @id, client: under(key, @client) } }
+
+// Replaces someone's token, and signs in with the new one.
+pub fn with_new_token(name: Str, staff_id: Int) -> TestClient {
+  with_token(name, director().post("/staff/{staff_id}/token", "").text_at("token"))
+}
 
 pub fn add_teacher(name: Str) -> Teacher {
   body = json.object().put("name", name).put("role", "teacher").finish()
   id = director().post("/staff", body).int_at("id")
-  Teacher {
-    id,
-    client: with_token(name, director().post("/staff/{id}/token", "").text_at("token")),
-  }
+  Teacher { id, client: with_new_token(name, id) }
 }
 
 // Each pair is an age in months, and the most children for one adult.
@@ -49,9 +57,15 @@ pub fn add_room(name: Str) -> Int {
   director().post("/rooms", json.object().put("name", name).finish()).int_at("id")
 }
 
-pub fn add_child(name: Str, born_on: Str) -> Int {
-  body = json.object().put("name", name).put("born_on", born_on).finish()
-  director().post("/children", body).int_at("id")
+pub fn enroll(name: Str, born_on: Str) -> Reply {
+  director().post("/children", json.object().put("name", name).put("born_on", born_on).finish())
+}
+
+pub fn add_child(name: Str, born_on: Str) -> Int { enroll(name, born_on).int_at("id") }
+
+pub fn set_birth_date(child_id: Int, born_on: Str, by: TestClient = director()) -> Reply {
+  body = json.object().put("reason", "Typo").put("born_on", born_on).finish()
+  by.post("/children/{child_id}/birth_date", body)
 }
 
 pub fn add_guardian(name: Str, child_id: Int) -> Int {
@@ -73,10 +87,10 @@ fn empty_center(bands: [(Int, Int)]) -> OpenCenter {
   OpenCenter { ducks, bears, ann: add_teacher("Ann"), bo: add_teacher("Bo") }
 }
 
-// Ann is in the Ducks' room and Bo is in the Bears'. One adult may have 2 children if one of them
-// is under a year old, and otherwise 3.
-pub fn open_center() -> OpenCenter {
-  open = empty_center([(0, 2), (12, 3)])
+// Ann is in the Ducks' room and Bo is in the Bears'. By default, one adult may have 2 children if
+// one of them is under a year old, and otherwise 3.
+pub fn open_center(bands: [(Int, Int)] = [(0, 2), (12, 3)]) -> OpenCenter {
+  open = empty_center(bands)
   expect open.ann.step("arrival", open.ducks).status() == 201
   expect open.bo.step("arrival", open.bears).status() == 201
   open
@@ -87,9 +101,24 @@ pub fn with_open_center(scene: fn(OpenCenter)) { with_server(() => scene(open_ce
 // Nobody has arrived yet, and one adult may have 4 children of any age.
 pub fn with_empty_center(scene: fn(OpenCenter)) { with_server(() => scene(empty_center([(0, 4)]))) }
 
+// It's 08:00 on that day of March, and one adult may have 4 children of any age. Ada, who is child
+// 1, is in Ducks with Ann, and Bo is alone in Bears. Mae is guardian 1 and is authorized for Ada,
+// and Ned is guardian 2 and isn't.
+pub fn with_ada(day: Int = 2, scene: fn(OpenCenter)) {
+  with_server(() => {
+    it_is(times.at("08:00", day))
+    open = open_center([(0, 4)])
+    _ = add_guardian("Mae", open.admit("2026-06-01", open.ducks, "Ada"))
+    _ = director().post("/guardians", `{"name":"Ned"}`)
+    scene(open)
+  })
+}
+
+pub const ned_for_ada: Str = "/children/1/guardians/2"
+
 // Enrolls a child, and has Ann sign them in.
-pub fn OpenCenter.admit(self, born_on: Str, room_id: Int) -> Int {
-  id = add_child("Kid", born_on)
+pub fn OpenCenter.admit(self, born_on: Str, room_id: Int, name: Str = "Kid") -> Int {
+  id = add_child(name, born_on)
   expect @ann.client.post("/children/{id}/arrival", to_room(room_id)).status() == 201
   id
 }
@@ -118,9 +147,9 @@ pub fn begin_new_shifts(room_id: Int) {
   }
 }
 
-// A 409's code, or else the status.
-pub fn outcome(reply: Reply) -> Text {
-  if reply.status() == 409 { reply.text_at("code") } else { "{reply.status()}" }
+// The code of a refusal that has this status, or else the reply's status.
+pub fn outcome(reply: Reply, refusal: Int = 409) -> Text {
+  if reply.status() == refusal { reply.text_at("code") } else { "{reply.status()}" }
 }
 
 pub fn moment_of(reply: Reply, field: Str = "at") -> Moment { times.moment(reply.text_at(field)) }

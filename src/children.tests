@@ -1,7 +1,7 @@
 import keys
 import time { Date }
 import server/scenarios { Reply }
-import ./center { add_child, director, it_is, with_server }
+import ./center { add_child, director, it_is, outcome, set_birth_date, with_server }
 import ./times { at, moment }
 
 with scenarios
@@ -20,26 +20,11 @@ test "children are listed a page at a time, and a name can be mended" {
 test "a birth date has to be a real day that has come" {
   with_server(() => {
     for day in ["2027-03-02", "2026-02-29", "0000-01-01", "soon"] {
-      body = json.object().put("name", "Ada").put("born_on", day).finish()
-      expect director().post("/children", body).status() == 400
+      expect center.enroll("Ada", day).status() == 400
     }
 
     expect add_child("Ada", "2027-03-01") > 0
   })
-}
-
-fn enroll_born(born_on: Str) -> Reply {
-  director().post("/children", json.object().put("name", "Kid").put("born_on", born_on).finish())
-}
-
-fn correct_to(born_on: Str, child_id: Int) -> Reply {
-  body = json.object().put("reason", "Typo").put("born_on", born_on).finish()
-  director().post("/children/{child_id}/birth_date", body)
-}
-
-// A 400's code, or else the status.
-fn answer(reply: Reply) -> Text {
-  if reply.status() == 400 { reply.text_at("code") } else { "{reply.status()}" }
 }
 
 fn birth_dates() -> List<Text> {
@@ -51,11 +36,11 @@ test "nobody who is 18 can be enrolled, and a child who turns 18 can still arriv
   center.with_empty_center(open => {
     it_is(at("12:00"))
     for born_on in ["0001-01-01", "1926-06-01", "2009-03-02"] {
-      expect answer(enroll_born(born_on)) == "too_old"
+      expect outcome(center.enroll("Kid", born_on), refusal: 400) == "too_old"
     }
 
     expect birth_dates().is_empty()
-    eldest = enroll_born("2009-03-03")
+    eldest = center.enroll("Kid", "2009-03-03")
     expect eldest.status() == 201
 
     it_is(at("08:00", day: 3))
@@ -69,11 +54,11 @@ test "a birth date can't be corrected to a century ago, and one that's on file c
     it_is(at("12:00"))
     ada = add_child("Ada", "2026-06-01")
     center.behind_the_routes("insert into child (name, born_on) values ('Ben', '1926-06-01')")
-    expect answer(correct_to("1926-06-01", ada)) == "too_old"
+    expect outcome(set_birth_date(ada, "1926-06-01"), refusal: 400) == "too_old"
     expect birth_dates() == ["2026-06-01", "1926-06-01"]
     expect director().get("/corrections").int_at("items.size") == 0
 
-    expect correct_to("2026-06-01", 2).status() == 201
+    expect set_birth_date(2, "2026-06-01").status() == 201
     expect birth_dates() == ["2026-06-01", "2026-06-01"]
   })
 }
@@ -103,8 +88,8 @@ test "a birth date is taken exactly when it makes a child of under 18 today" (
           "201"
         }
 
-        for reply in [enroll_born("{born}"), correct_to("{born}", ada)] {
-          expect answer(reply) == expected
+        for reply in [center.enroll("Kid", "{born}"), set_birth_date(ada, "{born}")] {
+          expect outcome(reply, refusal: 400) == expected
         }
       }
     }

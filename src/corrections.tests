@@ -2,7 +2,8 @@ import keys
 import server/scenarios { Reply, move_clock, wait }
 import server/test_db
 import ./center {
-  OpenCenter, add_guardian, director, history, ids_in, outcome, send, with_open_center,
+  OpenCenter, add_guardian, director, history, ids_in, outcome, send, set_birth_date,
+  with_open_center,
 }
 import ./deeds { Deed, Sent, entry, must_correct, send_correction }
 import ./story { Line }
@@ -104,8 +105,8 @@ test "a correction says whose record it changed, how, and who made it" {
   with_open_center(open => {
     _ = open.admit(center.toddler, open.ducks)
     id = director().post("/staff", `{"name":"Deputy","role":"director"}`).int_at("id")
-    deputy = center.with_token("Deputy", director().post("/staff/{id}/token", "").text_at("token"))
-    _ = deputy.post("/children/1/birth_date", `{"reason":"Typo","born_on":"2026-09-01"}`)
+    deputy = center.with_new_token("Deputy", id)
+    _ = set_birth_date(1, center.baby, by: deputy)
     _ = send_correction("/staff/{open.bo.id}", void: [2], by: deputy)
 
     made = director().get("/corrections")
@@ -144,11 +145,9 @@ test "a correction has to be about the past of the person that it names" {
 test "a corrected birth date changes the ratio, and the old one is kept" {
   with_open_center(open => {
     for _ in 0..3 { _ = open.admit(center.toddler, open.ducks) }
-    unborn = director().post("/children/1/birth_date", `{"reason":"Typo","born_on":"2027-03-02"}`)
-    expect unborn.text_at("code") == "not_born"
+    expect set_birth_date(1, "2027-03-02").text_at("code") == "not_born"
 
-    corrected =
-      director().post("/children/1/birth_date", `{"reason":"Typo","born_on":"2026-09-01"}`)
+    corrected = set_birth_date(1, center.baby)
     expect corrected.int_at("shortages.0.youngest_months") == 6
     expect director().get("/corrections").text_at("items.0.old_born_on") == center.toddler
   })
@@ -251,19 +250,15 @@ test "a correction is taken exactly when the person's whole record would still m
 
 // ## Before a child's birth
 
-fn set_birth_date(whose: Str, born_on: Str) -> Reply {
-  body = json.object().put("reason", "Typo").put("born_on", born_on).finish()
-  director().post("{whose}/birth_date", body)
-}
-
 test "a mistyped year can't put a child in a room before their birth" {
   with_open_center(open => {
-    ada = "/children/{center.add_child("Ada", center.baby)}"
+    id = center.add_child("Ada", center.baby)
+    ada = "/children/{id}"
     mistyped = entry(moment("2026-02-26T15:00:00Z"), :arrival(open.ducks))
     expect outcome(send_correction(ada, add: [mistyped])) == "before_birth"
 
     must_correct(ada, add: [entry(moment("2027-02-26T15:00:00Z"), :arrival(open.ducks))])
-    expect outcome(set_birth_date(ada, "2027-02-27")) == "before_birth"
+    expect outcome(set_birth_date(id, "2027-02-27")) == "before_birth"
     expect director().get("/rooms/{open.ducks}").int_at("children.0.age_months") == 6
   })
 }
@@ -285,13 +280,14 @@ test "corrections are taken exactly when no entry would be before the child's bi
     must_correct("/children/{cy}", add: [early])
     must_correct("/staff/{open.ann.id}", void: [1], add: [early])
 
-    ada = "/children/{center.add_child("Ada", "2027-01-11")}"
+    id = center.add_child("Ada", "2027-01-11")
+    ada = "/children/{id}"
     var born = 11, lines = List<Line>()
     for slip in slips {
       match slip {
         :born(day) => {
           is_fair = lines.all(line => midnight(day) <= line.at)
-          expect outcome(set_birth_date(ada, "2027-01-{day}"))
+          expect outcome(set_birth_date(id, "2027-01-{day}"))
             == if is_fair { "201" } else { "before_birth" }
           if is_fair { born = day }
         }

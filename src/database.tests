@@ -87,10 +87,7 @@ test "the database refuses to lose or rewrite the past" {
     expect refuser("delete from entry") == "entry_is_kept"
     expect refuser("delete from ratio_band") == "ratio_band_is_kept"
     expect refuser("update ratio_band set children_per_adult = 9") == "ratio_band_is_final"
-    _ = director().post(
-      "/children/{add_child("Ada", center.baby)}/birth_date",
-      `{"reason":"Typo","born_on":"2026-08-01"}`,
-    )
+    _ = center.set_birth_date(add_child("Ada", center.baby), "2026-08-01")
     expect refuser("delete from correction") == "correction_is_kept"
   })
 }

@@ -141,11 +141,7 @@ test "whatever fails, a pickup that's sent again is saved once" {
   with_open_center(open => {
     ada = open.admit(center.baby, open.ducks)
     mae = add_guardian("Mae", ada)
-    ann = center.Teacher {
-      id: open.ann.id,
-      client: open.ann.client.with_header("idempotency-key", "k"),
-    }
-
+    ann = open.ann.under("k")
     _ = simulate(() => ann.release(ada, mae))
     expect outcome(ann.release(ada, mae)) == "201"
     expect test_db.rows("select 1 from entry where action = 'pickup'").size == 1

@@ -3,7 +3,7 @@ import tasks
 import server/scenarios { Reply }
 import server/test_db
 import ./center {
-  Teacher, add_child, add_guardian, director, it_is, next_turn_is_at, outcome, send,
+  Teacher, add_child, add_guardian, director, it_is, ned_for_ada, next_turn_is_at, outcome, send,
   with_open_center, with_server,
 }
 import ./deeds { Deed, entry, must_correct, send_correction }
@@ -94,12 +94,10 @@ table Adult | id: Int {
   ned       | 2
 }
 
-// It's 08:00 on March 2. Ada and Ben are in a room, and only Mae is authorized, for Ada.
-fn with_neighbor(scene: fn(Teacher)) {
-  with_open_center(open => {
-    for _ in Kid.all { _ = open.admit(center.toddler, open.ducks) }
-    _ = add_guardian("Mae", Kid.ada.id)
-    _ = director().post("/guardians", `{"name":"Ned"}`)
+// It's 08:00 on March 2, the day after `with_ada`, and Ben is in her room too.
+fn with_ada_and_ben(scene: fn(Teacher)) {
+  center.with_ada(day: 1, open => {
+    _ = open.admit(center.toddler, open.ducks)
     it_is(at("08:00"))
     scene(open.ann)
   })
@@ -107,13 +105,12 @@ fn with_neighbor(scene: fn(Teacher)) {
 
 // Ned is also authorized for Ada, for that day.
 fn with_one_day(scene: fn(Teacher)) {
-  with_neighbor(ann => {
+  with_ada_and_ben(ann => {
     expect allow("2027-03-02").status() == 204
     scene(ann)
   })
 }
 
-const ned_for_ada: Str = "/children/1/guardians/2"
 const ned_for_ben: Str = "/children/2/guardians/2"
 
 fn allow(last_day: Str, path: Str = ned_for_ada) -> Reply {
@@ -199,7 +196,7 @@ test "revoking doesn't wait for the last day" {
 }
 
 test "an authorization can be given a last day that's already over" {
-  with_neighbor(_ => {
+  with_ada_and_ben(_ => {
     for path in [ned_for_ada, ned_for_ben] { expect director().put(path, "").status() == 204 }
     it_is(at("12:00", day: 8))
     expect allow("2027-03-05").status() == 204
@@ -266,7 +263,7 @@ test "a last day goes by recorded time, so setting the clock back revives nobody
 }
 
 test "a last day can't come before a pickup that's on record, until that's corrected" {
-  with_neighbor(_ => {
+  with_ada_and_ben(_ => {
     _ = director().put(ned_for_ada, "")
     when = at(each("00:00", "17:00"), day: 6)
     expect pick_up(when) == "201"
@@ -283,7 +280,7 @@ test "a last day can't come before a pickup that's on record, until that's corre
 }
 
 test "a pickup on the last day, of another child or by another guardian doesn't hold it back" {
-  with_neighbor(_ => {
+  with_ada_and_ben(_ => {
     for path in [ned_for_ada, ned_for_ben] { _ = director().put(path, "") }
     expect pick_up(at("00:00", day: 6) - 1us) == "201"
     expect pick_up(at("09:00", day: 8), :ben) == "201"
@@ -295,7 +292,7 @@ test "a pickup on the last day, of another child or by another guardian doesn't 
 }
 
 test "a last day leaves an earlier authorization, its pickups and its revocation as they were" {
-  with_neighbor(_ => {
+  with_ada_and_ben(_ => {
     _ = director().put(ned_for_ada, "")
     expect pick_up(at("17:00", day: 6)) == "201"
     _ = director().delete(ned_for_ada)

@@ -187,7 +187,7 @@ test "the reports follow a new table, a birthday and a corrected birth date" {
     expect log(ducks, to: 3).size == 6
     expect lapses_on(to: 3) == [lapse(ducks, at("22:00"), at("00:00", day: 3), 7200)]
 
-    _ = director().post("{eve}/birth_date", `{"reason":"A slip","born_on":"2026-03-04"}`)
+    _ = center.set_birth_date(2, "2026-03-04")  // That's Eve.
     expect log(ducks, to: 3).size == 5
     expect lapses_on(to: 3) == [lapse(ducks, at("22:00"), now, 28800)]
   })

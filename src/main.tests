@@ -321,8 +321,7 @@ fn Model.play(edit self, event: Event) {
     :toggle_birth_date => {
       @is_twin_younger = not @is_twin_younger
       born_on = if @is_twin_younger { younger_twin } else { center.toddler }
-      body = json.object().put("reason", "A slip").put("born_on", born_on).finish()
-      @expect_shortages(director().post("{Someone.twin.path()}/birth_date", body))
+      @expect_shortages(center.set_birth_date(Someone.twin.id, born_on))
     }
     :half_a_shift_passes => move_clock(7h)
     // The first of these ends at 21:00, when it's already the next day in UTC.

@@ -2,7 +2,7 @@ import keys
 import tasks
 import server/scenarios { anonymous, wait }
 import server/test_db
-import ./center { add_teacher, director, with_server, with_token }
+import ./center { add_teacher, director, with_new_token, with_server, with_token }
 
 with scenarios
 with Keys, keys.KeyChecks = center.fake_keys()
@@ -21,7 +21,7 @@ test "only a director hands out tokens, and a replaced or revoked one stops work
     expect ann.client.get("/me").text_at("role") == "teacher"
     expect ann.client.post("/staff/{ann.id}/token", "").status() == 403
 
-    again = with_token("Ann", director().post("/staff/{ann.id}/token", "").text_at("token"))
+    again = with_new_token("Ann", ann.id)
     expect ann.client.get("/me").status() == 401 and again.get("/me").status() == 200
 
     expect director().delete("/staff/{ann.id}/token").status() == 204
@@ -37,7 +37,7 @@ test "a change that's on its way when its token is revoked isn't saved" {
   (delay, refusal) = each((1s, 401), (10s, 503))
   with_server(() => {
     id = director().post("/staff", `{"name":"Deputy","role":"director"}`).int_at("id")
-    deputy = with_token("Deputy", director().post("/staff/{id}/token", "").text_at("token"))
+    deputy = with_new_token("Deputy", id)
     statuses = tasks.map_index(2, i => {
       if i == 0 {
         return deputy.with_slow_body(delay).patch("/staff/1", `{"name":"Gone"}`).status()
@@ -75,7 +75,7 @@ test "a change to one member of staff leaves the others' names and tokens alone"
 test "a token is never stored, even for a request that may be sent again" {
   with_server(() => {
     ann = add_teacher("Ann")
-    retrying = director().with_header("idempotency-key", "k")
+    retrying = center.under("k")
     tokens = [0, 1].map(_ => retrying.post("/staff/{ann.id}/token", "").text_at("token"))
     expect tokens.map(token => with_token("Ann", token).get("/me").status()) == [401, 200]
 

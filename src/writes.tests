@@ -3,25 +3,11 @@ import json
 import keys
 import server/scenarios { Reply, TestClient, kill, move_clock, start }
 import server/test_db
-import ./center { director, ids_in, it_is, outcome, send }
+import ./center { director, ids_in, it_is, ned_for_ada, outcome, send, under, with_ada }
 import ./times { at, moment }
 
 with scenarios
 with Keys, keys.KeyChecks = center.fake_keys()
-
-const ned_for_ada: Str = "/children/1/guardians/2"
-
-// It's 08:00 on that day of March, and Ada is in Ducks with Ann. Bo is alone in Bears. Mae is
-// guardian 1 and is authorized for Ada, and Ned is guardian 2 and isn't.
-fn with_ada(day: Int, scene: fn(center.OpenCenter)) {
-  center.with_server(() => {
-    it_is(at("08:00", day))
-    open = center.open_center()
-    _ = center.add_guardian("Mae", open.admit("2026-06-01", open.ducks))
-    _ = director().post("/guardians", `{"name":"Ned"}`)
-    scene(open)
-  })
-}
 
 fn adas_guardians() -> List<Int> { ids_in(director().get("/children/1/guardians"), "items") }
 
@@ -34,7 +20,7 @@ fn Write.send(self, client: TestClient = director()) -> Reply {
   client.call(@method(), @path, @body)
 }
 
-// A request to each route that writes. They all work, if they're sent in order after `with_ada(2)`.
+// A request to each route that writes. They all work, if they're sent in order after `with_ada`.
 fn every_write() -> List<Write> {
   (ducks, bears, name) = (center.to_room(1), center.to_room(2), `{"name":"Cy"}`)
   rows: List<(Str, Str, Str)> = [
@@ -93,17 +79,13 @@ fn all_rows() -> List<List<Text?>> {
 
 // ## Repeats
 
-fn under(key: Str, client: TestClient = director()) -> TestClient {
-  client.with_header("idempotency-key", key)
-}
-
 fn restart() {
   kill()
   start([])
 }
 
 test "a late repeat of an authorization doesn't undo its revocation" {
-  with_ada(5, open => {
+  with_ada(day: 5, open => {
     expect under("k1").put(ned_for_ada, "").status() == 204
     it_is(at("10:00", 5))
     expect director().delete(ned_for_ada).status() == 204
@@ -122,8 +104,8 @@ test "a late repeat of an authorization doesn't undo its revocation" {
 }
 
 test "a late repeat of a pickup doesn't sign out a child who has come back" {
-  with_ada(5, open => {
-    ann = center.Teacher { id: open.ann.id, client: under("k3", open.ann.client) }
+  with_ada(day: 5, open => {
+    ann = open.ann.under("k3")
     it_is(at("17:00", 5))
     friday = ann.release(1, 1)
     expect friday.status() == 201
@@ -146,7 +128,7 @@ test "any write that's repeated within 30 days gets its first reply, and changes
   restarts: Bool,
 ) {
   set_time_limit(5m)
-  with_ada(2, _ => {
+  with_ada(_ => {
     // A token is never stored, so a repeat of that route makes another.
     keyed = every_write().filter(write => write.route != "POST /staff/:id/token")
     replies = keyed.map(write => write.send(under(write.key())))
@@ -181,7 +163,7 @@ test "a key is forgotten after 31 days, and can then be used for as long again" 
 // ## Input that would be ignored
 
 test "a last day in the address is refused, and neither authorizes nor removes a last day" {
-  with_ada(2, _ => {
+  with_ada(_ => {
     misplaced = "{ned_for_ada}?last_day=2027-03-02"
     expect director().put(misplaced, "").status() == 400
     expect adas_guardians() == [1]
@@ -193,7 +175,7 @@ test "a last day in the address is refused, and neither authorizes nor removes a
 }
 
 test "a time in a move's address is refused, and a read still takes a query" {
-  with_ada(2, open => {
+  with_ada(open => {
     path = "/staff/{open.bo.id}/move?at=2027-03-02T12:00:00Z"
     expect open.bo.client.post(path, center.to_room(open.ducks)).status() == 400
     expect ids_in(director().get("/rooms/{open.bears}"), "adults") == [open.bo.id]
@@ -207,7 +189,7 @@ test "a time in a move's address is refused, and a read still takes a query" {
 
 // Sends each write in all of its spoiled forms, and then as it should be.
 fn expect_refusals(spoil: fn(Write) -> List<Write>) {
-  with_ada(2, _ => {
+  with_ada(_ => {
     for write in every_write() {
       saved = all_rows()
       for spoiled in spoil(write) {
@@ -237,7 +219,7 @@ test "any write with something after a ? is refused with a reason, and changes n
 }
 
 test "a departure or a break with an earlier time is refused, and so is a revocation with a last day" {
-  with_ada(2, open => {
+  with_ada(open => {
     it_is(at("17:00"))
     (bo, whose) = (open.bo.client, "/staff/{open.bo.id}")
     for step in ["departure", "break_start"] {
@@ -284,7 +266,7 @@ test "any write with more in its body than it reads is refused with a reason, an
 
 test "any write that takes no body accepts an empty object" {
   nothing = each("\{}", " \{ }\n")
-  with_ada(2, _ => {
+  with_ada(_ => {
     for write in every_write() {
       sent = if write.body.is_empty() { Write { ..copy write, body: nothing } } else { write }
       expect sent.send().status() < 300
