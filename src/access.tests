@@ -1,4 +1,3 @@
-import keys
 import server/access_test { Customer }
 import server/scenarios
 import server/test_db

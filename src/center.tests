@@ -3,7 +3,7 @@
 import json
 import keys { FakeKeys }
 import sql
-import server/db { Schema }
+import server/db
 import server/scenarios { Reply, TestClient, as_user, move_clock }
 import server/test_db
 import ./database

@@ -1,6 +1,5 @@
 import keys
-import time { Date }
-import server/scenarios { Reply }
+import server/scenarios
 import ./center { add_child, director, it_is, outcome, set_birth_date, with_server }
 import ./times { at, moment }
 

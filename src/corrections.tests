@@ -1,5 +1,5 @@
 import keys
-import server/scenarios { Reply, move_clock, wait }
+import server/scenarios { move_clock, wait }
 import server/test_db
 import ./center {
   OpenCenter, add_guardian, director, history, ids_in, outcome, send, set_birth_date,

@@ -11,7 +11,7 @@ import server/verbs { Verbs }
 import ./access { AnyStaff, Director }
 import ./calendar
 import ./children
-import ./forms { Added, Name, Named, Paging }
+import ./forms { Added, Named, Paging }
 import ./writes
 
 pub fn add_routes(edit router: access.Router) {

@@ -1,8 +1,8 @@
 // The reports, on days whose every time is known. A time is the center's, in March 2027.
 import keys
 import tasks
-import server/scenarios { Reply, move_clock }
-import ./center { behind_the_routes, director, it_is, moment_of, next_turn_is_at, outcome }
+import server/scenarios { Reply }
+import ./center { behind_the_routes, director, it_is, moment_of, next_turn_is_at }
 import ./deeds { Deed, entry, must_correct }
 import ./times { at, moment }
 

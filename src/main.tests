@@ -1,6 +1,5 @@
 // Tests of the whole service.
 import json
-import keys
 import time
 import server/scenarios { Reply, kill, move_clock, start, wait }
 import server/test_db

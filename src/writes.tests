@@ -1,5 +1,4 @@
 // What holds for every write, whichever route it's for.
-import json
 import keys
 import server/scenarios { Reply, TestClient, kill, move_clock, start }
 import server/test_db
