@@ -383,6 +383,19 @@ test "at the very first moment of a day, its reports list nothing" {
   })
 }
 
+test "a room's log from before it was added is empty and covered, under the name that it has now" {
+  center.with_ada(_ => {
+    expect director().patch("/rooms/{ducks}", `{"name":"Owls"}`).status() == 204
+    reply = director().get("/rooms/{ducks}/log?from=2026-12-01&to=2026-12-01")
+    RoomLog { name, stretches: all_day, .. } = json.decode<RoomLog>(reply.body)
+    expect name == "Owls" and all_day.size == 1
+
+    state = all_day[0].state.value
+    expect state.children.is_empty() and state.adults.is_empty() and state.overdue.is_empty()
+    expect state.ratio.status == :covered
+  })
+}
+
 test "a report is refused for a bad period, a future one, a teacher or an unknown room" {
   with_center(() => {
     it_is(at("23:00", day: 3))  // It's the 4th in UTC.

@@ -45,6 +45,19 @@ test "a past moment is judged by the ages and the table of its day" {
   })
 }
 
+test "the past is shown with the names that people and rooms have now" {
+  center.with_ada(open => {
+    arrived_at = center.moment_of(director().get("/children/1/entries"), "items.0.at")
+    expect director().patch("/rooms/{open.ducks}", `{"name":"Owls"}`).status() == 204
+    expect director().patch("/children/1", `{"name":"Ida"}`).status() == 204
+    expect director().patch("/staff/{open.ann.id}", `{"name":"Anna"}`).status() == 204
+
+    then = history(open.ducks, arrived_at)
+    expect ["name", "children.0.name", "adults.0.name"].map(field => then.text_at(field))
+      == ["Owls", "Ida", "Anna"]
+  })
+}
+
 test "any past moment can be asked for, in any zone, but not a future one" {
   with_open_center(open => {
     wait(2h)

@@ -2,7 +2,7 @@ import keys
 import tasks
 import server/scenarios { anonymous, wait }
 import server/test_db
-import ./center { add_teacher, director, with_new_token, with_server, with_token }
+import ./center { add_teacher, director, outcome, with_new_token, with_server, with_token }
 
 with scenarios
 with Keys, keys.KeyChecks = center.fake_keys()
@@ -29,6 +29,18 @@ test "only a director hands out tokens, and a replaced or revoked one stops work
 
     expect director().post("/staff/99/token", "").status() == 404
     expect director().delete("/staff/1/token").text_at("code") == "fixed_token"
+  })
+}
+
+test "a teacher whose token is revoked still counts, until the director records their departure" {
+  center.with_ada(open => {
+    bo = "/staff/{open.bo.id}"
+    expect director().delete("{bo}/token").status() == 204
+    expect center.ids_in(director().get("/rooms/{open.bears}"), "adults") == [open.bo.id]
+    expect outcome(center.send("/children/1/move", open.bears)) == "201"
+
+    expect outcome(open.bo.step("departure")) == "401"
+    expect outcome(director().post("{bo}/departure", "")) == "short_of_adults"
   })
 }
 

@@ -120,6 +120,30 @@ test "a late repeat of a pickup doesn't sign out a child who has come back" {
   })
 }
 
+test "a refused write uses up no key" {
+  with_ada(open => {
+    ann = open.ann.under("k1")
+    expect outcome(ann.step("break_start")) == "short_of_adults"
+    expect outcome(open.bo.step("move", open.ducks)) == "201"
+
+    (saved, repeat) = (ann.step("break_start"), ann.step("break_start"))
+    expect saved.status() == 201 and repeat.status() == 201
+    expect repeat.body == saved.body
+  })
+}
+
+test "a key is one person's, and outlasts their token" {
+  with_ada(open => {
+    (path, to_bears) = ("/children/1/move", center.to_room(open.bears))
+    first = under("k2", open.ann.client).post(path, to_bears)
+    expect first.status() == 201
+    expect outcome(under("k2", open.bo.client).post(path, to_bears)) == "out_of_place"
+
+    repeat = under("k2", center.with_new_token("Ann", open.ann.id)).post(path, to_bears)
+    expect repeat.status() == 201 and repeat.body == first.body
+  })
+}
+
 type Hours = Int where 0 <= it <= 720
 
 test "any write that's repeated within 30 days gets its first reply, and changes nothing" (
@@ -183,6 +207,15 @@ test "a time in a move's address is refused, and a read still takes a query" {
 
     _ = center.add_child("Ben", center.baby)
     expect ids_in(director().get("/children?limit=1"), "items") == [1]
+  })
+}
+
+test "a write's query is refused before its route or its caller is checked" {
+  with_ada(_ => {
+    for (path, status) in [("/rooms", 401), ("/nowhere", 404)] {
+      expect scenarios.anonymous().post(path, `{"name":"Hall"}`).status() == status
+      expect scenarios.anonymous().post("{path}?a=1", `{"name":"Hall"}`).status() == 400
+    }
   })
 }
 

@@ -32,11 +32,16 @@ class Server:
         return reply
 
 
+def environment(**changes):
+    """The program's settings. A change to None unsets one."""
+    settings = {**os.environ, "DIRECTOR_TOKEN": DIRECTOR_TOKEN, "TIME_ZONE": "America/Chicago", **changes}
+    return {name: value for name, value in settings.items() if value is not None}
+
+
 @contextlib.contextmanager
 def running(port_offset=0):
     port = int(os.environ["PORT"]) + port_offset
-    settings = {"PORT": str(port), "DIRECTOR_TOKEN": DIRECTOR_TOKEN, "TIME_ZONE": "America/Chicago"}
-    process = subprocess.Popen([os.environ["PROGRAM"]], env={**os.environ, **settings})
+    process = subprocess.Popen([os.environ["PROGRAM"]], env=environment(PORT=str(port)))
     try:
         server = Server(port)
         for _ in range(600):
