@@ -341,10 +341,9 @@ const old_rows: Sql = """
   """
 
 test "entries from before adults could be overdue are judged by that rule, and can be put right" {
-  old_steps = Migrations.steps[..30]  // The last of these is step_keeps_the_ratio.
   test_db.run(
     main.main,
-    old_steps,
+    first_desk,
     settings: ["TIME_ZONE=America/Chicago"],
     inserts: [old_rows],
     () => {
@@ -371,10 +370,9 @@ const old_revocation: Sql = """
   """
 
 test "an authorization from before there were last days has none, and can be given one" {
-  old_steps = Migrations.steps[..34]  // The last of these is validate_child_actions.
   test_db.run(
     main.main,
-    old_steps,
+    first_desk + overdue_adults_and_exits,
     settings: ["TIME_ZONE=America/Chicago"],
     inserts: [old_rows, old_permits, old_revocation],
     () => {

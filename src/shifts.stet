@@ -2,7 +2,7 @@
 import ./cover { Who }
 import ./steps { Place }
 
-// The database's own count has this too, in `database.step_is_covered`.
+// The database's own count has this too, in `schema.step_is_covered`.
 pub const max_hours = 14
 
 // What an adult counts as at a moment, given their place and their latest arrival until then.
