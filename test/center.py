@@ -31,6 +31,12 @@ class Server:
         assert status < 300, (method, path, status, reply)
         return reply
 
+    def timed(self, method, path, body=None):
+        """Returns the reply that `must` does, and the seconds that it took."""
+        began = time.monotonic()
+        reply = self.must(method, path, body)
+        return reply, time.monotonic() - began
+
 
 def environment(**changes):
     """The program's settings. A change to None unsets one."""

@@ -2,10 +2,9 @@
 """Runs the largest requests that fit in a body, on a center with a long past."""
 import datetime
 import os
-import subprocess
-import time
 
 from center import running
+from postgres import sql, sql_unchecked
 
 DAYS = int(os.environ.get("DAYS", 300))
 CHILDREN = 7500
@@ -13,16 +12,15 @@ MOVERS = 2500
 
 with running() as server:
 
-    def timed(label, method, path, body=None):
-        began = time.monotonic()
-        reply = server.must(method, path, body)
-        print(f"{label}: {(time.monotonic() - began) * 1000:.0f} ms")
+    def show_time(label, *request):
+        reply, took = server.timed(*request)
+        print(f"{label}: {took * 1000:.0f} ms")
         return reply
 
     # Two hundred teachers have each worked a shift a day, and every child has arrived in room 1.
     # Two hundred more have taken a break a day, and never signed out. Only a correction can give an
     # entry a past time.
-    subprocess.run(["psql", "-q", "-v", "ON_ERROR_STOP=1", os.environ["DATABASE_URL"]], check=True, text=True, input=f"""
+    sql(f"""
         insert into room (name) values ('Ducks'), ('Bears');
         insert into staff (name, role) select 'Teacher', 'teacher' from generate_series(1, 200);
         insert into child (name, born_on) select repeat('n', 200), '2020-01-01' from generate_series(1, {CHILDREN});
@@ -47,57 +45,55 @@ with running() as server:
         """)
 
     bands = [{"from_months": months, "children_per_adult": 99} for months in range(1450)]
-    assert timed("the largest table", "PUT", "/ratios", {"bands": bands})["shortages"] == []
-    timed("a break", "POST", "/staff/2/break_start")
+    assert show_time("the largest table", "PUT", "/ratios", {"bands": bands})["shortages"] == []
+    show_time("a break", "POST", "/staff/2/break_start")
 
     moves = [{"id": child, "room_id": 2} for child in range(1, MOVERS + 1)]
-    assert len(timed("the largest move", "POST", "/moves", {"children": moves})["entries"]) == MOVERS
-    full = timed("a full room", "GET", "/rooms/2")
+    assert len(show_time("the largest move", "POST", "/moves", {"children": moves})["entries"]) == MOVERS
+    full = show_time("a full room", "GET", "/rooms/2")
     assert [len(full[key]) for key in ["children", "adults", "overdue"]] == [MOVERS, 101, 200]
-    timed("an overdue departure", "POST", f"/staff/{full['overdue'][0]['id']}/departure")
+    show_time("an overdue departure", "POST", f"/staff/{full['overdue'][0]['id']}/departure")
 
     now = datetime.datetime.now(datetime.timezone.utc)
 
     def ago(**span):
         return (now - datetime.timedelta(**span)).strftime("%Y-%m-%dT%H:%M:%SZ")
 
-    assert len(timed("a past moment", "GET", f"/rooms/1/history?at={ago(days=DAYS, hours=-4)}")["adults"]) == 201
+    assert len(show_time("a past moment", "GET", f"/rooms/1/history?at={ago(days=DAYS, hours=-4)}")["adults"]) == 201
 
     # This reaches from before a teacher's first shift to after her last.
     added = [{"at": ago(minutes=30), "action": "departure"}]
     for day in range(DAYS + 1, DAYS + 550):
         added.append({"at": ago(days=day, hours=8), "action": "arrival", "room_id": 1})
         added.append({"at": ago(days=day), "action": "departure"})
-    corrected = timed("the largest correction", "POST", "/staff/3/corrections", {"reason": "Paper records", "add": added})
+    corrected = show_time("the largest correction", "POST", "/staff/3/corrections", {"reason": "Paper records", "add": added})
     assert len(corrected["added"]) == len(added)
-    assert len(timed("a page of entries", "GET", "/staff/3/entries")["items"]) == 200
+    assert len(show_time("a page of entries", "GET", "/staff/3/entries")["items"]) == 200
 
     # A month that ends today or tomorrow, and one in the middle of the forgetful teachers' visits.
     for back in [0, DAYS // 2]:
         month = f"from={ago(days=back + 30)[:10]}&to={ago(days=back)[:10]}"
-        assert len(timed("a month's log", "GET", f"/rooms/2/log?{month}")["stretches"]) > 50
-        assert len(timed("a month's lapses", "GET", f"/lapses?{month}")["lapses"]) == (back == 0)
-        attendance = timed("a month's attendance", "GET", f"/attendance?{month}")
+        assert len(show_time("a month's log", "GET", f"/rooms/2/log?{month}")["stretches"]) > 50
+        assert len(show_time("a month's lapses", "GET", f"/lapses?{month}")["lapses"]) == (back == 0)
+        attendance = show_time("a month's attendance", "GET", f"/attendance?{month}")
         assert [len(attendance[key]) for key in ["children", "staff"]] == [0 if back else CHILDREN, 401]
 
     # Each of 250 neighbors has had a one-day authorization for child 1 on every day of the past.
-    # They're written behind the rules, since no permit can be backdated.
-    subprocess.run(["psql", "-q", "-v", "ON_ERROR_STOP=1", os.environ["DATABASE_URL"]], check=True, text=True, input=f"""
+    # They're written behind the rules, since none can be backdated.
+    sql_unchecked("permit", f"""
         insert into guardian (name) select repeat('n', 200) from generate_series(1, 250);
-        alter table permit disable trigger user;
         insert into permit (child_id, guardian_id, granted_at, granted_by, last_day, ends_at)
           select 1, id, current_date - day, 1, current_date - day, current_date - day + 1
           from guardian, generate_series(1, {DAYS}) day;
-        alter table permit enable trigger user;
         analyze guardian, permit
         """)
     tomorrow = {"last_day": ago(days=-1)[:10]}
     for guardian in range(1, 250):
         server.must("PUT", f"/children/1/guardians/{guardian}", tomorrow)
-    timed("an authorization", "PUT", "/children/1/guardians/250")
-    timed("a new last day", "PUT", "/children/1/guardians/250", tomorrow)
-    page = timed("a page of guardians", "GET", "/children/1/guardians")
+    show_time("an authorization", "PUT", "/children/1/guardians/250")
+    show_time("a new last day", "PUT", "/children/1/guardians/250", tomorrow)
+    page = show_time("a page of guardians", "GET", "/children/1/guardians")
     listed = page["items"] + server.must("GET", f"/children/1/guardians?after={page['next']}")["items"]
     assert listed == [{"id": guardian, "name": "n" * 200, **tomorrow} for guardian in range(1, 251)]
-    timed("a pickup", "POST", "/children/1/pickup", {"guardian_id": 250})
-    timed("a revocation", "DELETE", "/children/1/guardians/250")
+    show_time("a pickup", "POST", "/children/1/pickup", {"guardian_id": 250})
+    show_time("a revocation", "DELETE", "/children/1/guardians/250")

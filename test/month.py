@@ -3,52 +3,43 @@
 import datetime
 import os
 import random
-import subprocess
-import time
 
 from center import running
+from postgres import sql, sql_unchecked
+from records import load_entries
 
 SCALE = int(os.environ.get("SCALE", 1))
 ROOMS, CHILDREN, ADULTS = 10 * SCALE, 150 * SCALE, 30 * SCALE
 MONTH = "from=2024-03-01&to=2024-03-31"
-NO_KEYS = ", ".join(
-    f"drop constraint entry_{column}_fkey"
-    for column in ["child_id", "staff_id", "room_id", "guardian_id", "recorded_by", "added_in"])
 
 with running() as server:
 
     # Everyone comes every day from March 2021 to April 2024, and each year has its own people. Only a
-    # correction can give an entry a past time. The database's checks are off, as they'd take minutes.
-    subprocess.run(["psql", "-q", "-v", "ON_ERROR_STOP=1", os.environ["DATABASE_URL"]], check=True, text=True, input=f"""
+    # correction can give an entry a past time.
+    sql(f"""
         insert into room (name) select 'Room ' || n from generate_series(1, {ROOMS}) n;
         insert into staff (name, role) select 'Teacher', 'teacher' from generate_series(2, {ADULTS * 4});
         insert into child (name, born_on)
-          select 'Kid', date '2020-01-01' + n / {CHILDREN} * 365 + n % 300 from generate_series(0, {CHILDREN * 4 - 1}) n;
-        insert into guardian (name) values ('Mae');
-        insert into correction (staff_id, reason, made_at, made_by) values (1, 'Paper records', now(), 1);
-        alter table ratio_band disable trigger user;
-        insert into ratio_band values ('2021-01-01', 1, 0, 7), ('2021-01-01', 1, 6, 8);
-        alter table entry disable trigger user, {NO_KEYS};
-        insert into entry (child_id, staff_id, action, room_id, guardian_id, at, recorded_by, added_in)
-          select child_id, staff_id, action, (coalesce(child_id, staff_id) + next_door) % {ROOMS} + 1,
-            case when action = 'pickup' then 1 end,
-            (day + (hour + coalesce(child_id, staff_id) * 37 % 3571 / 3571.0) * interval '1 hour') at time zone 'America/Chicago' as at,
-            1, 1
-          from generate_series(timestamp '2021-03-01', '2024-04-30', '1 day') day join (
-            select id, null::bigint, (id - 1) / {CHILDREN}, step.* from child,
-              (values ('arrival', 0, 8), ('move', 1, 11), ('pickup', null, 16)) step
-            union all
-            select null, id, (id - 1) / {ADULTS}, step.* from staff,
-              (values ('arrival', 0, 7), ('break_start', null, 12), ('break_end', 0, 13), ('departure', null, 17)) step
-          ) daily (child_id, staff_id, cohort, action, next_door, hour) on cohort = extract(year from day) - 2021
-          order by at;
-        analyze staff, child, entry
+          select 'Kid', date '2020-01-01' + n / {CHILDREN} * 365 + n % 300 from generate_series(0, {CHILDREN * 4 - 1}) n
+        """)
+    sql_unchecked("ratio_band", "insert into ratio_band values ('2021-01-01', 1, 0, 7), ('2021-01-01', 1, 6, 8)")
+    load_entries(f"""
+        select child_id, staff_id, action, (coalesce(child_id, staff_id) + next_door) % {ROOMS} + 1,
+          case when action = 'pickup' then 1 end,
+          (day + (hour + coalesce(child_id, staff_id) * 37 % 3571 / 3571.0) * interval '1 hour') at time zone 'America/Chicago' as at,
+          1, 1
+        from generate_series(timestamp '2021-03-01', '2024-04-30', '1 day') day join (
+          select id, null::bigint, (id - 1) / {CHILDREN}, step.* from child,
+            (values ('arrival', 0, 8), ('move', 1, 11), ('pickup', null, 16)) step
+          union all
+          select null, id, (id - 1) / {ADULTS}, step.* from staff,
+            (values ('arrival', 0, 7), ('break_start', null, 12), ('break_end', 0, 13), ('departure', null, 17)) step
+        ) daily (child_id, staff_id, cohort, action, next_door, hour) on cohort = extract(year from day) - 2021
+        order by at
         """)
 
-    def timed(path):
-        began = time.monotonic()
-        reply = server.must("GET", f"{path}?{MONTH}")
-        took = time.monotonic() - began
+    def report(path):
+        reply, took = server.timed("GET", f"{path}?{MONTH}")
         print(f"{path}: {took * 1000:.0f} ms")
         assert took < 2 * SCALE
         return reply
@@ -58,19 +49,19 @@ with running() as server:
         return server.must("GET", f"/rooms/{room_id}/history?at={moment.isoformat()}Z")
 
     random.seed(1)
-    for stretch in random.sample(timed("/rooms/1/log")["stretches"], 20):
+    for stretch in random.sample(report("/rooms/1/log")["stretches"], 20):
         for then in [history(1, stretch["start"]), history(1, stretch["end"], -1)]:
             assert then["ratio"] == stretch["ratio"]
             for key in ["children", "adults", "overdue"]:
                 assert [one["id"] for one in then[key]] == stretch[key]
 
     # A room's teachers take their breaks together, so it has a lapse each day.
-    lapses = timed("/lapses")["lapses"]
+    lapses = report("/lapses")["lapses"]
     assert len(lapses) == ROOMS * 31
     for lapse in random.sample(lapses, 10):
         edges = [history(lapse["room_id"], lapse[edge], off) for edge in ["start", "end"] for off in [-1, 0]]
         assert [then["ratio"]["status"] for then in edges] == ["covered", "short", "short", "covered"]
 
-    attendance = timed("/attendance")
+    attendance = report("/attendance")
     assert [one["seconds"] for one in attendance["children"]] == [31 * 8 * 3600] * CHILDREN
     assert [one["seconds"] for one in attendance["staff"]] == [31 * 9 * 3600] * ADULTS

@@ -5,10 +5,10 @@ It counts the entries that Postgres reads, which a busy machine doesn't change. 
 statement for its values or, after five calls, for any, so each call is tried both ways.
 """
 import time
-import timeit
 
 from center import running
-from records import REPORTS, load, sql
+from postgres import sql
+from records import REPORTS, load_weekdays
 
 CHILDREN, ADULTS = 60, 15
 EACH_KIND = 10
@@ -83,7 +83,7 @@ def costs(child, adult, saturdays):
 
 
 with running() as server:
-    load(CHILDREN, ADULTS, as_steps=True)
+    load_weekdays(CHILDREN, ADULTS, as_steps=True)
     server.must("PUT", "/ratios", {"bands": [{"from_months": 0, "children_per_adult": 12}]})
 usual = costs(CHILDREN * 4, 2, ["2025-03-01", "2025-03-08"])
 
@@ -116,7 +116,7 @@ plan_as("custom")
 with running() as server:
 
     def best_times():
-        return [min(timeit.repeat(lambda: server.must("GET", path), number=1, repeat=8)) for path in REPORTS]
+        return [min(server.timed("GET", path)[1] for _ in range(8)) for path in REPORTS]
 
     few = best_times()
     sql("insert into staff (name, role) select 'Never', 'teacher' from generate_series(1, 2000); analyze staff")

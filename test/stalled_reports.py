@@ -1,30 +1,13 @@
 #!/usr/bin/env python3
 """Shows that reports and the desk don't wait for each other."""
-import contextlib
-import os
-import subprocess
 import time
 from concurrent.futures import ThreadPoolExecutor
 
 from center import running
+from postgres import holding, sql
 
-PSQL = ["psql", "-qAt", "-v", "ON_ERROR_STOP=1", os.environ["DATABASE_URL"]]
 DAY = "from=2021-03-02&to=2021-03-02"
 REPORTS = 40  # The server has 16 connections.
-
-
-def ask(statement):
-    return subprocess.check_output(PSQL, text=True, input=statement).strip()
-
-
-@contextlib.contextmanager
-def holding(statement):
-    """Holds the locks that the statement takes."""
-    with subprocess.Popen(PSQL, stdin=subprocess.PIPE, stdout=subprocess.PIPE, text=True) as holder:
-        print(f"begin; {statement}; select 1;", file=holder.stdin, flush=True)
-        holder.stdout.readline()
-        yield
-
 
 with running() as server, ThreadPoolExecutor(REPORTS) as pool:
 
@@ -37,7 +20,7 @@ with running() as server, ThreadPoolExecutor(REPORTS) as pool:
     ada_arrived("2021-03-02T14:00:00Z", void=[])
 
     # This lock allows only plain reads, so a report that took a turn or wrote a row would hang.
-    tables = ask("select string_agg(tablename, ',') from pg_tables where schemaname = 'public'")
+    tables = sql("select string_agg(tablename, ',') from pg_tables where schemaname = 'public'")
     with holding(f"lock {tables} in exclusive mode"):
         for path in ["/rooms/1/log", "/lapses", "/attendance"]:
             server.must("GET", f"{path}?{DAY}")
@@ -47,7 +30,7 @@ with running() as server, ThreadPoolExecutor(REPORTS) as pool:
     before = server.must("GET", f"/attendance?{DAY}")
     with holding("reindex index guardian_pkey"):
         sent = [pool.submit(server.must, "GET", f"/attendance?{DAY}") for _ in range(REPORTS)]
-        while ask("select count(*) from pg_stat_activity where datname = current_database() and wait_event = 'relation'") == "0":
+        while sql("select count(*) from pg_stat_activity where datname = current_database() and wait_event = 'relation'") == "0":
             assert not sent[0].done(), sent[0].result()
         time.sleep(0.5)  # The rest take any connections that they can.
 

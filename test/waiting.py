@@ -1,27 +1,18 @@
 #!/usr/bin/env python3
 """Makes changes wait for their turn, as behind a large move or a stalled copy of the server."""
-import os
-import subprocess
 import time
 from concurrent.futures import ThreadPoolExecutor
 
 from center import running
-
-PSQL = ["psql", "-qAt", "-v", "ON_ERROR_STOP=1", os.environ["DATABASE_URL"]]
+from postgres import holding, sql
 
 with running() as server, ThreadPoolExecutor(1) as pool:
 
     def shown_while_waiting(*change):
         """Sends the change while the desk is held, and returns room 1 as it was shown meanwhile."""
-        with subprocess.Popen(PSQL, stdin=subprocess.PIPE, stdout=subprocess.PIPE, text=True) as holder:
-
-            def ask(statement):
-                print(statement, file=holder.stdin, flush=True)
-                return holder.stdout.readline().strip()
-
-            ask("begin; select id from desk for update;")
+        with holding("select id from desk for update") as holder:
             sent = pool.submit(server.must, *change)
-            while ask("select count(*) from pg_locks where pg_backend_pid() = any(pg_blocking_pids(pid));") == "0":
+            while sql(f"select count(*) from pg_locks where {holder} = any(pg_blocking_pids(pid))") == "0":
                 assert not sent.done(), (change, sent.result())
                 time.sleep(0.01)
             shown = server.must("GET", "/rooms/1")
@@ -38,7 +29,7 @@ with running() as server, ThreadPoolExecutor(1) as pool:
     assert then == shown, (then, shown)
 
     def dated_by(at):
-        return subprocess.check_output(PSQL, text=True, input=f"""
+        return sql(f"""
             select dated from (
               select at from entry union all select since from ratio_band
               union all select granted_at from permit union all select revoked_at from permit
