@@ -16,7 +16,7 @@ import ./entries { Action, Entry, StepFields }
 import ./floor
 import ./forms { Paging, Reason }
 import ./refusals
-import ./reports
+import ./whereabouts
 import ./rooms
 import ./steps { Person }
 import ./timeline { Timed }
@@ -97,7 +97,11 @@ fn correct(edit tx: Tx, director: Director, person: Person, new: NewCorrection) 
   }
 
   saved = entries.add_past(edit tx, office, id, person, added)
-  Corrected { id, added: saved, shortages: reports.shortages(edit tx, office.turn.now).shortages }
+  Corrected {
+    id,
+    added: saved,
+    shortages: whereabouts.shortages(edit tx, office.turn.now).shortages,
+  }
 }
 
 // A child has no age before their birth, so no ratio could be given for their room.
@@ -128,7 +132,7 @@ fn correct_birth_date(
 
   correction_id = note(edit tx, office, Person.child(id), new.reason, child.born_on, new.born_on)
   tx.must_change("update {office.children()} set born_on = {new.born_on} where id = {id}")
-  shortages = reports.shortages(edit tx, office.turn.now).shortages
+  shortages = whereabouts.shortages(edit tx, office.turn.now).shortages
   Created(Corrected { id: correction_id, added: [], shortages })
 }
 

@@ -18,7 +18,7 @@ import ./rooms
 import ./children
 import ./guardians
 import ./desk
-import ./reports
+import ./whereabouts
 import ./inspection
 import ./corrections
 import ./staff
@@ -50,7 +50,7 @@ fn add_routes(edit router: access.Router) {
   children.add_routes(edit router)
   guardians.add_routes(edit router)
   desk.add_routes(edit router)
-  reports.add_routes(edit router)
+  whereabouts.add_routes(edit router)
   inspection.add_routes(edit router)
   corrections.add_routes(edit router)
   router.health("/healthz", () => true)

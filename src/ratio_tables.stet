@@ -8,7 +8,7 @@ import server/verbs { Verbs }
 import ./access { AnyStaff, Director }
 import ./periods { Since, Span }
 import ./ratios { Band, Ratios }
-import ./reports { Shortages }
+import ./whereabouts { Shortages }
 
 pub fn add_routes(edit router: access.Router) {
   router.query("GET /ratios", show_table)
@@ -65,5 +65,5 @@ fn set_table(director: Director, edit tx: Tx, new: Table) -> Shortages {
   office = access.take_director_turn(edit tx, director)
   (since, set_by) = (office.turn.now, office.turn.staff_id)
   _ = tx.insert_all(office.ratio_bands(), ratios.bands.map(band => BandRow { since, set_by, band }))
-  reports.shortages(edit tx, since)
+  whereabouts.shortages(edit tx, since)
 }

@@ -25,7 +25,7 @@ data ChildPresent is Json { id: Int, name: Text, age_months: Int }
 data AdultPresent is Json { id: Int, name: Text }
 data AdultOverdue is Json { id: Int, name: Text, arrived_at: Moment }
 
-data RoomReport is Json {
+data RoomView is Json {
   name: Text,
   at: Moment,
   children: List<ChildPresent>,
@@ -34,19 +34,19 @@ data RoomReport is Json {
   ratio: Cover,
 }
 
-fn show_room(_: AnyStaff, edit tx: Tx, id: Int) -> RoomReport {
+fn show_room(_: AnyStaff, edit tx: Tx, id: Int) -> RoomView {
   now = access.now(edit tx)
-  report(edit tx, id, now)
+  view_of(edit tx, id, now)
 }
 
 data AskedMoment is http.Query { at: Moment }
 
-fn show_room_then(_: Director, edit tx: Tx, id: Int, asked: AskedMoment) -> RoomReport {
+fn show_room_then(_: Director, edit tx: Tx, id: Int, asked: AskedMoment) -> RoomView {
   error.check(asked.at <= access.now(edit tx), "That moment is in the future.", code: "future")
-  report(edit tx, id, asked.at)
+  view_of(edit tx, id, asked.at)
 }
 
-fn report(edit tx: Tx, room_id: Int, at: Moment) -> RoomReport {
+fn view_of(edit tx: Tx, room_id: Int, at: Moment) -> RoomView {
   room = rooms.find(edit tx, room_id)
   present = floor.occupants(edit tx, at).filter(one => one.party.place == :room(room_id))
   var children = List<ChildPresent>(), adults = List<AdultPresent>(), overdue = List<AdultOverdue>()
@@ -62,7 +62,7 @@ fn report(edit tx: Tx, room_id: Int, at: Moment) -> RoomReport {
 
   ratios = ratio_tables.in_force(edit tx, at)
   ratio = cover.of_room(ratios, present.map(one => one.party), room_id)
-  RoomReport { name: room.name, at, children, adults, overdue, ratio }
+  RoomView { name: room.name, at, children, adults, overdue, ratio }
 }
 
 // The rooms that lack adults. No step can cause that, but a new table, a correction or an adult's
