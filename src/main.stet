@@ -19,7 +19,7 @@ import ./children
 import ./guardians
 import ./desk
 import ./whereabouts
-import ./inspection
+import ./reports
 import ./corrections
 import ./staff
 import ./writes
@@ -51,7 +51,7 @@ fn add_routes(edit router: access.Router) {
   guardians.add_routes(edit router)
   desk.add_routes(edit router)
   whereabouts.add_routes(edit router)
-  inspection.add_routes(edit router)
+  reports.add_routes(edit router)
   corrections.add_routes(edit router)
   router.health("/healthz", () => true)
 }
