@@ -129,15 +129,16 @@ Guardians is tables.Shared { name = "guardian" }
 pub fn guardians() -> sql.Rows<Guardians> { Guardians.rows().read_only() }
 pub fn DirectorTurn.guardians(self) -> Writable<Guardians> { Guardians.rows() }
 
-pub type Permits {}
+// The database calls an authorization a permit, and so do the statements and its rules' names.
+pub type Authorizations {}
 
-Permits is tables.Shared {
+Authorizations is tables.Shared {
   name = "permit"
   fixed = ["child_id", "guardian_id", "granted_at", "granted_by"]
 }
 
-pub fn permits() -> sql.Rows<Permits> { Permits.rows().read_only() }
-pub fn DirectorTurn.permits(self) -> Writable<Permits> { Permits.rows() }
+pub fn authorizations() -> sql.Rows<Authorizations> { Authorizations.rows().read_only() }
+pub fn DirectorTurn.authorizations(self) -> Writable<Authorizations> { Authorizations.rows() }
 
 pub type Entries {}
 Entries is tables.Shared { name = "entry" }

@@ -16,10 +16,10 @@ import ./entries { Action, Entry, StepFields }
 import ./floor
 import ./forms { Paging, Reason }
 import ./refusals
-import ./whereabouts
 import ./rooms
 import ./steps { Person }
 import ./timeline { Timed }
+import ./whereabouts
 
 pub fn add_routes(edit router: access.Router) {
   router.read("GET /corrections", list_corrections)
@@ -97,11 +97,8 @@ fn correct(edit tx: Tx, director: Director, person: Person, new: NewCorrection) 
   }
 
   saved = entries.add_past(edit tx, office, id, person, added)
-  Corrected {
-    id,
-    added: saved,
-    shortages: whereabouts.shortages(edit tx, office.turn.now).shortages,
-  }
+  shortages = whereabouts.shortages(edit tx, office.turn.now).shortages
+  Corrected { id, added: saved, shortages }
 }
 
 // A child has no age before their birth, so no ratio could be given for their room.

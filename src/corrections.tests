@@ -79,7 +79,7 @@ test "a forgotten pickup needs a guardian who was authorized at its time" {
   })
 }
 
-test "a permit counts from the very moment that it's granted, and not at the one when it's revoked" {
+test "an authorization counts from the very moment that it's granted, and not at its revocation" {
   with_open_center(open => {
     ada = open.admit(center.baby, open.ducks)
     mae = add_guardian("Mae", ada)

@@ -105,7 +105,7 @@ fn revoke_after_last_turn(by: Duration) -> Text? {
   refuser("update permit set revoked_at = (select last_turn_at from desk) + {by}, revoked_by = 1")
 }
 
-test "the database lets a permit be revoked once, and never deleted or given to someone else" {
+test "the database lets an authorization be revoked once, and never deleted or given to someone else" {
   with_open_center(open => {
     ada = open.admit(center.baby, open.ducks)
     _ = add_guardian("Mae", ada)
@@ -142,27 +142,27 @@ fn end_after_last_turn(by: Duration) -> Text? {
   )
 }
 
-fn permit_again() -> Text? {
+fn authorize_again() -> Text? {
   refuser("""
     insert into permit (child_id, guardian_id, granted_at, granted_by)
     select 1, 1, last_turn_at, 1 from desk
     """)
 }
 
-test "the database treats a permit like a revoked one from the moment that it ends" {
+test "the database treats an authorization like a revoked one from the moment that it ends" {
   with_open_center(open => {
     mae = add_guardian("Mae", open.admit(center.baby, open.ducks))
-    expect permit_again() == "one_permit_at_a_time"
+    expect authorize_again() == "one_permit_at_a_time"
     expect refuser("update permit set last_day = '2027-03-01'") == "last_day_has_an_end"
     expect end_after_last_turn(1us) is none
-    expect permit_again() == "one_permit_at_a_time"
+    expect authorize_again() == "one_permit_at_a_time"
 
     expect refuser("update desk set last_turn_at = (select ends_at from permit)") is none
     expect release_to(mae) == "pickup_is_permitted"
     expect end_after_last_turn(1h) == "ended_permit_is_final"
     expect refuser("update permit set last_day = null, ends_at = null") == "ended_permit_is_final"
     expect revoke_after_last_turn(0s) == "ended_permit_is_final"
-    expect permit_again() is none
+    expect authorize_again() is none
     expect release_to(mae) is none
   })
 }
@@ -179,7 +179,7 @@ test "the database refuses an end that would leave a pickup unauthorized, unless
   })
 }
 
-test "the database refuses to backdate a permit or a ratio table" {
+test "the database refuses to backdate an authorization or a ratio table" {
   with_open_center(open => {
     _ = add_guardian("Mae", open.admit(center.baby, open.ducks))
     _ = add_child("Cy", center.baby)
@@ -358,7 +358,7 @@ test "entries from before adults could be overdue are judged by that rule, and c
 }
 
 // Mae is authorized for Ben, and Lee was for an hour.
-const old_permits: Sql = """
+const old_authorizations: Sql = """
   insert into guardian (name) values ('Mae'), ('Lee');
   insert into permit (child_id, guardian_id, granted_at, granted_by)
   select 1, guardian.id, last_turn_at, 1 from desk, guardian
@@ -374,7 +374,7 @@ test "an authorization from before there were last days has none, and can be giv
     main.main,
     first_desk + overdue_adults_and_exits,
     settings: ["TIME_ZONE=America/Chicago"],
-    inserts: [old_rows, old_permits, old_revocation],
+    inserts: [old_rows, old_authorizations, old_revocation],
     () => {
       move_clock(24h * 365)
       expect director().get("/children/1/guardians").json_at("items")

@@ -14,7 +14,7 @@ pub data Occupant { name: Text, party: Party }
 
 // A person with their latest entry, if they have one. Only a child has a birth date, and only an
 // adult the time of their latest arrival.
-data Found is Row {
+data LastSeen is Row {
   id: Int,
   name: Text,
   born_on: Date?,
@@ -23,7 +23,7 @@ data Found is Row {
   room_id: Int?,
 }
 
-fn Found.place(self) -> Place {
+fn LastSeen.place(self) -> Place {
   if @room_id is some(room_id) { return :room(room_id) }
   if @action == :break_start { :on_break } else { :away }
 }
@@ -32,7 +32,7 @@ fn Found.place(self) -> Place {
 pub fn occupants(edit tx: Tx, at: Moment, also: [Person] = []) -> List<Occupant> {
   child_ids = also.filter_map(person => person.id_as(:child))
   staff_ids = also.filter_map(person => person.id_as(:adult))
-  found = tx.all<Found>("""
+  found = tx.all<LastSeen>("""
     select child.id, child.name, child.born_on, latest.action, latest.room_id,
       null::timestamptz as arrived_at
     from {access.children()} left join lateral (

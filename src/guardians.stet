@@ -25,20 +25,21 @@ pub fn add_routes(edit router: access.Router) {
 
 pub data Guardian is Json, Row { id: Int, name: Text }
 
-// The permits that let someone pick this child up at a moment. No guardian has more than one.
-fn in_force(child_id: Int, at: Moment) -> sql.Rows<access.Permits> {
-  access.permits().where("""
+// The authorizations that let someone pick this child up at a moment. No guardian has more than
+// one.
+fn in_force(child_id: Int, at: Moment) -> sql.Rows<access.Authorizations> {
+  access.authorizations().where("""
     child_id = {child_id} and granted_at <= {at}
       and (revoked_at is null or {at} < revoked_at) and (ends_at is null or {at} < ends_at)
     """)
 }
 
-fn find_permit(edit tx: Tx, guardian_id: Int, child_id: Int, at: Moment) -> Int? {
+fn find_authorization(edit tx: Tx, guardian_id: Int, child_id: Int, at: Moment) -> Int? {
   tx.one<Int>("select id from {in_force(child_id, at)} where guardian_id = {guardian_id}")
 }
 
 pub fn was_authorized(edit tx: Tx, guardian_id: Int, child_id: Int, at: Moment) -> Bool {
-  find_permit(edit tx, guardian_id, child_id, at) is not none
+  find_authorization(edit tx, guardian_id, child_id, at) is not none
 }
 
 fn list_guardians(_: AnyStaff, paging: Paging) -> Page<Guardian> {
@@ -66,10 +67,10 @@ Authorized is Json { writes_null = true }
 
 fn list_authorized(_: AnyStaff, edit tx: Tx, child_id: Int, paging: Paging) -> Page<Authorized> {
   _ = children.find(edit tx, child_id)
-  permits = in_force(child_id, access.now(edit tx))
+  current = in_force(child_id, access.now(edit tx))
   authorized: sql.Rows<Authorized> = """
     select guardian.id, guardian.name, permit.last_day
-    from {access.guardians()} join {permits} on permit.guardian_id = guardian.id
+    from {access.guardians()} join {current} on permit.guardian_id = guardian.id
     """
   tx.page<Authorized>(authorized, "id", paging.page())
 }
@@ -91,10 +92,10 @@ fn authorize(
   child = children.find(edit tx, child_id)
   guardian = error.found(tx.find<Guardian>(access.guardians(), guardian_id))
 
-  if find_permit(edit tx, guardian.id, child.id, office.turn.now) is some(permit_id) {
-    if ends_at is some(end) { must_follow_pickups(edit tx, permit_id, end) }
+  if find_authorization(edit tx, guardian.id, child.id, office.turn.now) is some(authorization_id) {
+    if ends_at is some(end) { must_follow_pickups(edit tx, authorization_id, end) }
     tx.must_change("""
-      update {office.permits()} set last_day = {last_day}, ends_at = {ends_at} where id = {permit_id}
+      update {office.authorizations()} set last_day = {last_day}, ends_at = {ends_at} where id = {authorization_id}
       """)
     return
   }
@@ -104,17 +105,18 @@ fn authorize(
   }
 
   tx.execute("""
-    insert into {office.permits()} (child_id, guardian_id, granted_at, granted_by, last_day, ends_at)
+    insert into {office.authorizations()} (child_id, guardian_id, granted_at, granted_by, last_day, ends_at)
     values (
       {child.id}, {guardian.id}, {office.turn.now}, {office.turn.staff_id}, {last_day}, {ends_at})
     """)
 }
 
-// A pickup that a permit allowed would otherwise stay on record with no authority behind it.
-fn must_follow_pickups(edit tx: Tx, permit_id: Int, end: Moment) {
+// A pickup that an authorization allowed would otherwise stay on record with no authority behind
+// it.
+fn must_follow_pickups(edit tx: Tx, authorization_id: Int, end: Moment) {
   latest = tx.one<Moment>("""
-    select entry.at from {access.entries()} join {access.permits()} using (child_id, guardian_id)
-    where permit.id = {permit_id} and entry.at >= permit.granted_at and entry.at >= {end}
+    select entry.at from {access.entries()} join {access.authorizations()} using (child_id, guardian_id)
+    where permit.id = {authorization_id} and entry.at >= permit.granted_at and entry.at >= {end}
     order by entry.at desc limit 1
     """)
     else return
@@ -128,10 +130,11 @@ fn must_follow_pickups(edit tx: Tx, permit_id: Int, end: Moment) {
 fn revoke(director: Director, edit tx: Tx, child_id: Int, guardian_id: Int, body: http.Body) {
   writes.must_be_empty(body)
   office = access.take_director_turn(edit tx, director)
-  permit_id = error.found(find_permit(edit tx, guardian_id, child_id, office.turn.now))
+  authorization_id =
+    error.found(find_authorization(edit tx, guardian_id, child_id, office.turn.now))
   tx.must_change("""
-    update {office.permits()}
+    update {office.authorizations()}
     set revoked_at = {office.turn.now}, revoked_by = {office.turn.staff_id}
-    where id = {permit_id}
+    where id = {authorization_id}
     """)
 }

@@ -67,9 +67,9 @@ fn day_begins(day: Int) -> Moment {
   times.at("00:00", day: 1) + 24h * day - if day > 13 { 1h } else { 0h }
 }
 
-data Permit { from: Moment, last_day: Int?, revoked_at: Moment? = none }
+data Authorization { from: Moment, last_day: Int?, revoked_at: Moment? = none }
 
-fn Permit.covers(self, at: Moment) -> Bool {
+fn Authorization.covers(self, at: Moment) -> Bool {
   if @last_day is some(day) and at >= day_begins(day + 1) { return false }
   if @revoked_at is some(end) and at >= end { return false }
   @from <= at
@@ -78,7 +78,7 @@ fn Permit.covers(self, at: Moment) -> Bool {
 data Model {
   records: Map<Someone, List<Line>>,
   moments: List<Moment>,  // There's one before each event, and the last is the present.
-  permits: Map<(Int, Int), List<Permit>> = Map(),  // By child and guardian.
+  authorizations: Map<(Int, Int), List<Authorization>> = Map(),  // By child and guardian.
 
   // When the table was switched. It's strict after an odd number of switches.
   strict_table: List<Moment> = [],
@@ -102,8 +102,8 @@ fn Model.today(self) -> Int {
   day
 }
 
-fn Model.permit_at(self, child_id: Int, guardian_id: Int, at: Moment) -> Permit? {
-  (try @permits.get((child_id, guardian_id))).first_where(permit => permit.covers(at))
+fn Model.authorization_at(self, child_id: Int, guardian_id: Int, at: Moment) -> Authorization? {
+  (try @authorizations.get((child_id, guardian_id))).first_where(one => one.covers(at))
 }
 
 fn Model.last_deed(self, one: Someone, at: Moment) -> Deed {
@@ -152,7 +152,7 @@ fn Model.is_short(self, room_id: Int, at: Moment) -> Bool {
 
 fn Model.is_authorized(self, one: Someone, line: Line) -> Bool {
   :pickup(guardian_id) = line.deed else return true
-  @permit_at(one.id, guardian_id, line.at) is not none
+  @authorization_at(one.id, guardian_id, line.at) is not none
 }
 
 fn deed_for(one: Someone, last: Deed, aim: Aim) -> Deed {
@@ -259,12 +259,12 @@ fn Model.correct(edit self, one: Someone, to_void: Back?, to_add: (Back, Aim)?) 
 fn Model.toggle_guardian(edit self, child_id: Int, guardian_id: Int) {
   soon = @soon()
   path = "/children/{child_id}/guardians/{guardian_id}"
-  edit permits = @permits.get_or_insert((child_id, guardian_id), [])
-  if edit permits.first_where(permit => permit.covers(soon)) is some(current) {
+  edit authorizations = @authorizations.get_or_insert((child_id, guardian_id), [])
+  if edit authorizations.first_where(one => one.covers(soon)) is some(current) {
     current.revoked_at = soon
     expect director().delete(path).status() == 204
   } else {
-    permits.push(Permit { from: soon, last_day: none })
+    authorizations.push(Authorization { from: soon, last_day: none })
     expect director().delete(path).status() == 404
     expect director().put(path, "").status() == 204
   }
@@ -276,19 +276,19 @@ fn Model.authorize(edit self, child_id: Int, guardian_id: Int, ahead: DaysAhead?
   reply = director().put("/children/{child_id}/guardians/{guardian_id}", body)
 
   var next = copy self
-  edit permits = next.permits.get_or_insert((child_id, guardian_id), [])
-  if edit permits.first_where(permit => permit.covers(soon)) is some(current) {
+  edit authorizations = next.authorizations.get_or_insert((child_id, guardian_id), [])
+  if edit authorizations.first_where(one => one.covers(soon)) is some(current) {
     current.last_day = last_day
   } else if ahead is some(days) and days < 0 {
     expect reply.status() == 400 and reply.text_at("code") == "past"
     return
   } else {
-    permits.push(Permit { from: soon, last_day })
+    authorizations.push(Authorization { from: soon, last_day })
   }
 
   keeps_pickups = @records.all((one, lines) => lines.all(line => next.is_authorized(one, line)))
   expect outcome(reply) == if keeps_pickups { "204" } else { "later_pickup" }
-  if keeps_pickups { @permits = next.permits }
+  if keeps_pickups { @authorizations = next.authorizations }
 }
 
 // Each adult who is overdue in a room signs out, and in again.
@@ -360,8 +360,8 @@ data Listed is json.Json { id: Int, last_day: time.Date? }
 
 fn Model.expect_guardians(self, child_id: Int) {
   expected = [1, 2, 3, 4].filter_map(id => {
-    permit = try @permit_at(child_id, id, @now())
-    some(Listed { id, last_day: permit.last_day.map(day => days_from_march(day)) })
+    current = try @authorization_at(child_id, id, @now())
+    some(Listed { id, last_day: current.last_day.map(day => days_from_march(day)) })
   })
 
   reply = director().get("/children/{child_id}/guardians")

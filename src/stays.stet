@@ -56,11 +56,12 @@ pub fn is_theirs(kind: Kind) -> sql.Fragment<Listed> {
   }
 }
 
-data Found is Row { id: Int, born_on: Date?, entry: TimedRow }
+// An entry, with the person whose it is.
+data OwnEntry is Row { id: Int, born_on: Date?, entry: TimedRow }
 
 // The children's stays or the adults', by person and then oldest first.
 pub fn during(edit tx: Tx, kind: Kind, period: Span) -> List<Stay> {
-  found = tx.all<Found>("""
+  found = tx.all<OwnEntry>("""
     select person.id, person.born_on, run.at, run.action, run.room_id, run.guardian_id
     from {everyone(kind)} person cross join lateral (
       (select at, action, room_id, guardian_id from {access.entries()}

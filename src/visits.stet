@@ -9,7 +9,8 @@ import ./periods { Span }
 import ./stays { Stay }
 import ./steps { Kind }
 
-data Found is Row {
+// A visit with whose it is, before its seconds are counted.
+data VisitRow is Row {
   id: Int,
   name: Text,
   arrived_at: Moment,
@@ -21,24 +22,21 @@ data Found is Row {
 }
 
 // The children's visits that overlap a period, or the adults', and their stays within it.
-pub type Visits { found: List<Found>, stays: List<Stay> }
+pub type Visits { rows: List<VisitRow>, stays: List<Stay> }
 
 pub fn during(edit tx: Tx, director: Director, kind: Kind, period: Span) -> Visits {
-  Visits {
-    stays: stays.during(edit tx, kind, period),
-    found: find(edit tx, director, kind, period),
-  }
+  Visits { stays: stays.during(edit tx, kind, period), rows: find(edit tx, director, kind, period) }
 }
 
 // By person, and then oldest first.
-fn find(edit tx: Tx, director: Director, kind: Kind, period: Span) -> List<Found> {
+fn find(edit tx: Tx, director: Director, kind: Kind, period: Span) -> List<VisitRow> {
   if period.is_empty() { return [] }
   is_theirs = stays.is_theirs(kind)
 
   // A person's arrivals and exits alternate, so each arrival's visit ends at the next of these.
   at_the_door =
     access.entries().where("action in ('arrival', 'pickup', 'unauthorized_exit', 'departure')")
-  tx.all<Found>("""
+  tx.all<VisitRow>("""
     select person.id, person.name, visit.arrived_at, visit.left_at, visit.left_by,
       guardian.id as guardian_id, guardian.name as guardian_name,
       exists (
@@ -78,7 +76,7 @@ pub data Attendee is Json { id: Int, name: Text, seconds: Int, visits: List<Visi
 
 pub fn Visits.attendees(self) -> List<Attendee> {
   by_person = @stays.group_by(stay => stay.id)
-  @found.chunks_by(one => one.id).map(own => {
+  @rows.chunks_by(one => one.id).map(own => {
     visits = own.map(one => one.visit(by_person.get(one.id) else []))
     Attendee {
       id: own[0].id,
@@ -89,7 +87,7 @@ pub fn Visits.attendees(self) -> List<Attendee> {
   })
 }
 
-fn Found.visit(self, own_stays: [Stay]) -> Visit {
+fn VisitRow.visit(self, own_stays: [Stay]) -> Visit {
   var counted = 0s
   for stay in own_stays {
     if @includes(stay.span.start) and stay.counts_as is not :overdue(_) {
@@ -107,8 +105,10 @@ fn Found.visit(self, own_stays: [Stay]) -> Visit {
   }
 }
 
-fn Found.includes(self, at: Moment) -> Bool {
+fn VisitRow.includes(self, at: Moment) -> Bool {
   @arrived_at <= at and not (@left_at is some(end) and end <= at)
 }
 
-fn Found.guardian(self) -> Guardian? { Guardian { id: try @guardian_id, name: try @guardian_name } }
+fn VisitRow.guardian(self) -> Guardian? {
+  Guardian { id: try @guardian_id, name: try @guardian_name }
+}
