@@ -8,7 +8,7 @@ import server/db { Page, Tx }
 import server/http { Created }
 import server/row
 import server/verbs { Verbs }
-import ./access { AnyStaff, Director }
+import ./access { AnyStaff, Director, DirectorTurn }
 import ./calendar
 import ./children
 import ./forms { Added, Named, Paging }
@@ -78,6 +78,8 @@ fn list_authorized(_: AnyStaff, edit tx: Tx, child_id: Int, paging: Paging) -> P
 type LastDay = Date where it.year > 0, "can't be in the year 0"  // Postgres has no such year.
 data Terms is Json { last_day: LastDay? = none }
 
+// The body may be left out, but the library refuses an empty one as JSON. So `body` only shows
+// whether there is one, and `terms` reads it, with the same refusals as on any other route.
 fn authorize(
   director: Director,
   edit tx: Tx,
@@ -87,27 +89,43 @@ fn authorize(
   terms: http.Later<Terms>,
 ) {
   last_day = if body.bytes.is_empty() { none } else { terms.read().last_day }
-  ends_at = last_day.map(day => calendar.end_of(day, calendar.center_zone()))
   office = access.take_director_turn(edit tx, director)
   child = children.find(edit tx, child_id)
   guardian = error.found(tx.find<Guardian>(access.guardians(), guardian_id))
-
-  if find_authorization(edit tx, guardian.id, child.id, office.turn.now) is some(authorization_id) {
-    if ends_at is some(end) { must_follow_pickups(edit tx, authorization_id, end) }
-    tx.must_change("""
-      update {office.authorizations()} set last_day = {last_day}, ends_at = {ends_at} where id = {authorization_id}
-      """)
-    return
+  match find_authorization(edit tx, guardian.id, child.id, office.turn.now) {
+    some(authorization_id) => replace_last_day(edit tx, office, authorization_id, last_day)
+    none => begin_authorization(edit tx, office, guardian.id, child.id, last_day)
   }
+}
 
+fn end_after(last_day: Date?) -> Moment? { calendar.end_of(try last_day, calendar.center_zone()) }
+
+fn begin_authorization(
+  edit tx: Tx,
+  office: DirectorTurn,
+  guardian_id: Int,
+  child_id: Int,
+  last_day: Date?,
+) {
+  ends_at = end_after(last_day)
   if ends_at is some(end) {
     error.check(office.turn.now < end, "That last day is already over.", code: "past")
   }
 
   tx.execute("""
-    insert into {office.authorizations()} (child_id, guardian_id, granted_at, granted_by, last_day, ends_at)
-    values (
-      {child.id}, {guardian.id}, {office.turn.now}, {office.turn.staff_id}, {last_day}, {ends_at})
+    insert into {office.authorizations()}
+      (child_id, guardian_id, granted_at, granted_by, last_day, ends_at)
+    values ({child_id}, {guardian_id}, {office.turn.now}, {office.turn.staff_id}, {last_day}, {ends_at})
+    """)
+}
+
+// Unlike a new authorization's, this last day may be over already.
+fn replace_last_day(edit tx: Tx, office: DirectorTurn, authorization_id: Int, last_day: Date?) {
+  ends_at = end_after(last_day)
+  if ends_at is some(end) { must_follow_pickups(edit tx, authorization_id, end) }
+  tx.must_change("""
+    update {office.authorizations()} set last_day = {last_day}, ends_at = {ends_at}
+    where id = {authorization_id}
     """)
 }
 
