@@ -3,7 +3,6 @@ import settings
 import time { Date }
 import tzdata
 import zone { Zone }
-import ./periods { Since, Span }
 
 // It has no default, since west of Greenwich UTC would loosen a child's ratio an evening early.
 pub fn zone_from_settings() -> Zone {
@@ -11,27 +10,12 @@ pub fn zone_from_settings() -> Zone {
     else fail settings.invalid("TIME_ZONE", "is required")
 }
 
-pub fn center_zone() -> Zone { settings.Given<Zone>.get() }
+// It's shared, since a copy would bring all of the zone's changes of the clocks.
+pub fn center_zone() -> Frozen<Zone> { settings.Given<Zone>.get() }
 
 // The date that ages go by at a recorded moment. It's never later than the clock's, since recorded
 // time stays ahead after a fast clock is put right, and no child may grow older by that.
-pub fn day_of(moment: Moment) -> Date {
-  settings.Given<Zone>.get().to_local(min(moment, Clock.now())).date
-}
-
-// What `day_of` gives throughout a period. In a few zones, a change of the clocks changes the date.
-pub fn dates_during(period: Span) -> List<Since<Date>> {
-  here = center_zone()
-  var dates = List<Since<Date>>(), at = period.start
-  while at < period.end {
-    dates.push(Since { at, value: day_of(at) })
-    offset = 1s * here.offset_at(at).seconds
-    midnight = (at + offset).round_down(24h) + 24h - offset
-    at = min(midnight, here.next_change(at) else midnight)
-  }
-
-  dates
-}
+pub fn day_of(moment: Moment) -> Date { center_zone().to_local(min(moment, Clock.now())).date }
 
 // The first moment after a day.
 pub fn end_of(day: Date, here: Zone) -> Moment {

@@ -1,3 +1,4 @@
+import settings
 import tzdata
 import ./times { moment }
 
@@ -40,5 +41,18 @@ test "a period stops at the present, and can't begin after today" {
       code: "future",
       ..,
     }
+  }
+}
+
+test "a date comes round again where the clocks go back across midnight" {
+  // At 00:01 on October 29, they went back to 23:01.
+  with settings.Given = settings.give(tzdata.load("America/St_Johns") else panic("it's a zone")) {
+    dates = dates_during(span("2006-10-29T02:00:00Z", "2006-10-29T04:00:00Z"))
+    expect dates.map(since => (since.at, since.value.day)) == [
+      (moment("2006-10-29T02:00:00Z"), 28),
+      (moment("2006-10-29T02:30:00Z"), 29),
+      (moment("2006-10-29T02:31:00Z"), 28),
+      (moment("2006-10-29T03:30:00Z"), 29),
+    ]
   }
 }

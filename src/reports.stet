@@ -36,7 +36,7 @@ fn read_once<R>(days: Days, read_period: fn(edit Tx, Span) -> R fails error.Erro
 
 fn read_past(edit tx: Tx, period: Span) -> Past {
   all_stays = stays.during(edit tx, :child, period) + stays.during(edit tx, :adult, period)
-  Past(period, all_stays, calendar.dates_during(period), ratio_tables.during(edit tx, period))
+  Past(period, all_stays, periods.dates_during(period), ratio_tables.during(edit tx, period))
 }
 
 data RoomLog is Json { name: Text, start: Moment, end: Moment, stretches: List<Stretch> }
