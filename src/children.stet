@@ -8,7 +8,7 @@ import server/http { Created }
 import server/row
 import server/verbs { Verbs }
 import ./access { AnyStaff, Director }
-import ./calendar
+import ./birth_dates
 import ./forms { Added, Name, Named, Paging }
 
 pub fn add_routes(edit router: access.Router) {
@@ -27,24 +27,11 @@ fn list_children(_: AnyStaff, paging: Paging) -> Page<Child> {
   db.page<Child>(access.children(), "id", paging.page())
 }
 
-const adult_years = 18
-
-// Only a date that's being set is checked, so a child on file may grow as old as they like.
-pub fn check_birth_date(born_on: Date, now: Moment) {
-  today = calendar.day_of(now)
-  error.check(born_on <= today, "The birth date is in the future.", code: "not_born")
-  error.check(
-    calendar.age_in_months(born_on, today) < adult_years * 12,
-    "That birth date would make the child {adult_years} or older.",
-    code: "too_old",
-  )
-}
-
 data NewChild is Json { name: Name, born_on: Date }
 
 fn enroll(director: Director, edit tx: Tx, new: NewChild) -> Created<Added> {
   office = access.take_director_turn(edit tx, director)
-  check_birth_date(new.born_on, office.turn.now)
+  birth_dates.check_new(new.born_on, office.turn.now)
   Created(
     row.required(
       tx.execute_one<Added>(

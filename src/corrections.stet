@@ -9,7 +9,7 @@ import server/http { Created }
 import server/row
 import server/verbs { Verbs }
 import ./access { Director, DirectorTurn }
-import ./calendar
+import ./birth_dates
 import ./children
 import ./cover { Cover }
 import ./entries { Action, Entry, StepFields }
@@ -82,7 +82,7 @@ fn correct(edit tx: Tx, director: Director, person: Person, new: NewCorrection) 
   added = new.add.map(entry => entry.timed(office.turn.now))
   rooms.must_exist(edit tx, added.map(timed => timed.step))
   if person.kind == :child and added.map(timed => timed.at).min() is some(earliest) {
-    must_be_born(children.find(edit tx, person.id).born_on, earliest)
+    birth_dates.must_be_born(children.find(edit tx, person.id).born_on, earliest)
   }
 
   id = note(edit tx, office, person, new.reason)
@@ -101,16 +101,6 @@ fn correct(edit tx: Tx, director: Director, person: Person, new: NewCorrection) 
   Corrected { id, added: saved, shortages }
 }
 
-// A child has no age before their birth, so no ratio could be given for their room.
-fn must_be_born(born_on: Date, entry_at: Moment) {
-  if calendar.day_of(entry_at) < born_on {
-    fail error.conflict(
-      "The entry at {entry_at} would be before the child's birth.",
-      code: "before_birth",
-    )
-  }
-}
-
 data NewBirthDate is Json { reason: Reason, born_on: Date }
 
 // The child's age is worked out from the new date at every moment, including past ones.
@@ -122,9 +112,9 @@ fn correct_birth_date(
 ) -> Created<Corrected> {
   office = access.take_director_turn(edit tx, director)
   child = children.find(edit tx, id)
-  children.check_birth_date(new.born_on, office.turn.now)
+  birth_dates.check_new(new.born_on, office.turn.now)
   if entries.first_at(edit tx, Person.child(id)) is some(earliest) {
-    must_be_born(new.born_on, earliest)
+    birth_dates.must_be_born(new.born_on, earliest)
   }
 
   correction_id = note(edit tx, office, Person.child(id), new.reason, child.born_on, new.born_on)

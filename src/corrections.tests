@@ -7,7 +7,7 @@ import ./center {
 }
 import ./deeds { Deed, Sent, entry, must_correct, send_correction }
 import ./story { Line }
-import ./times { at, moment }
+import ./times { at }
 
 with scenarios
 with Keys, keys.KeyChecks = center.fake_keys()
@@ -247,62 +247,6 @@ test "a correction is taken exactly when the person's whole record would still m
     }
   })
 }
-
-// ## Before a child's birth
-
-test "a mistyped year can't put a child in a room before their birth" {
-  with_open_center(open => {
-    id = center.add_child("Ada", center.baby)
-    ada = "/children/{id}"
-    mistyped = entry(moment("2026-02-26T15:00:00Z"), :arrival(open.ducks))
-    expect outcome(send_correction(ada, add: [mistyped])) == "before_birth"
-
-    must_correct(ada, add: [entry(moment("2027-02-26T15:00:00Z"), :arrival(open.ducks))])
-    expect outcome(set_birth_date(id, "2027-02-27")) == "before_birth"
-    expect director().get("/rooms/{open.ducks}").int_at("children.0.age_months") == 6
-  })
-}
-
-// A day of January 2027. A stay begins at the center's midnight on one, or just before that, and
-// takes the place of the last stay.
-type January = Int where 10 <= it <= 13
-type Slip = born(January) | stay(January, is_early: Bool)
-type Slips = List<Slip> where it.size <= 8
-
-test "corrections are taken exactly when no entry would be before the child's birth" (
-  slips: Slips,
-) {
-  set_time_limit(2m)
-  with_open_center(open => {
-    // An older child and the adult who shares Ada's id were here before her, which is no fault.
-    early = entry(moment("2027-01-01T15:00:00Z"), :arrival(open.ducks))
-    cy = center.add_child("Cy", center.toddler)
-    must_correct("/children/{cy}", add: [early])
-    must_correct("/staff/{open.ann.id}", void: [1], add: [early])
-
-    id = center.add_child("Ada", "2027-01-11")
-    ada = "/children/{id}"
-    var born = 11, lines = List<Line>()
-    for slip in slips {
-      match slip {
-        :born(day) => {
-          is_fair = lines.all(line => midnight(day) <= line.at)
-          expect outcome(set_birth_date(id, "2027-01-{day}"))
-            == if is_fair { "201" } else { "before_birth" }
-          if is_fair { born = day }
-        }
-        :stay(day, is_early) => {
-          when = midnight(day) - if is_early { 1us } else { 0s }
-          stay = [Line { at: midnight(20), deed: :move(2) }, Line { at: when, deed: :arrival(1) }]
-          reply = story.correct(ada, edit lines, copy lines, stay)
-          expect outcome(reply) == if midnight(born) <= when { "201" } else { "before_birth" }
-        }
-      }
-    }
-  })
-}
-
-fn midnight(day: Int) -> Moment { moment("2027-01-{day}T00:00:00-06:00") }
 
 // ## A child who left without an authorized pickup
 

@@ -24,6 +24,8 @@ pub fn add_routes(edit router: access.Router) {
 // Reads one state of the record. Long snapshots get only a quarter of the connections, so however
 // many reports are asked for, the desk has the rest.
 fn read_once<R>(days: Days, read_period: fn(edit Tx, Span) -> R fails error.Error) -> R {
+  // `long_snapshot` is meant for exports, and takes something to write to as it reads, such as a
+  // stream. A report is only returned, so this stands in for that.
   var no_output = ()
   db.long_snapshot(edit no_output, (tx, _) => {
     // Postgres expects everyone to have the usual number of entries. With many who have none, it
