@@ -1,40 +1,68 @@
 # Classroom Ratio and Pickup Desk
 
-An HTTP service on Postgres that tracks who is in each room of a child care center. It refuses a
-break or a move that would leave a room short of adults, releases a child only to an authorized
-guardian, and tells the director who was where at any past moment.
+This is an HTTP service for a child care center, and it keeps its data in Postgres. Teachers use it to
+record arrivals, room moves, breaks and pickups. It refuses any of those steps that would leave a room
+short of adults, and releases a child only to an authorized guardian. The director can ask who was in
+a room at any past moment, correct mistakes, and get reports for an inspector.
+
+The ratio check is proved, and the pickup rule and the database work are tested.
+[The last section](#whats-proved-and-what-isnt) says exactly how far each goes.
 
 ## Running it
 
-Postgres 14 or later has to be installed. This builds the service, and serves it at
-http://127.0.0.1:8080 on a development database:
+You need Stet, Postgres 14 or later and, for the examples, curl 7.82 or later. This builds the
+service, and serves it at http://127.0.0.1:8080 on a development database:
 
     export DIRECTOR_TOKEN=$(openssl rand -hex 16) TIME_ZONE=America/Chicago
+    echo "$DIRECTOR_TOKEN"
     stet run
 
 DIRECTOR_TOKEN signs in the first director, who is staff member 1. TIME_ZONE says at which midnight
-children grow older and authorizations end. In production, also set DATABASE_URL, and HOST, PORT and
-HOSTS (the names that it answers to) as needed. Several copies can share one database. Keep their
-clocks right (see Limits), and kill a copy that stops answering `/healthz`, since each write that it
-had begun holds up everyone else's for three seconds. Stop older builds when you upgrade, since they
-list guardians whose last day is over, and can no longer authorize anyone. They won't start again.
+children grow older and authorizations end.
 
-With the same DIRECTOR_TOKEN in another shell:
+The examples on this page are meant to be run in order, on an empty database. Open another shell, and
+set DIRECTOR_TOKEN there to the value that was printed. Then define `call`, which sends a request as
+the director, and prints the reply's body and status:
 
-    call() { curl -s -X "$1" "127.0.0.1:8080$2" -H "Authorization: Bearer $DIRECTOR_TOKEN" --json "${3:-}"; echo; }
+    call() { curl -s -w ' %{http_code}\n' -X "$1" "127.0.0.1:8080$2" -H "Authorization: Bearer $DIRECTOR_TOKEN" --json "${3:-}"; }
+
+First the director sets up the center. Each comment shows what comes back, with `…` for what's left
+out.
+
     call PUT /ratios '{"bands": [{"from_months": 0, "children_per_adult": 4}, {"from_months": 18, "children_per_adult": 6}]}'
+    # {"shortages":[]} 200
     call POST /rooms '{"name": "Ducks"}'
+    # {"id":1} 201
     call POST /staff '{"name": "Ann", "role": "teacher"}'
-    call POST /staff/2/token                          # Ann's own token, shown once
+    # {"id":2} 201
+    call POST /staff/2/token
+    # {"token":"…"} 201
     call POST /children '{"name": "Ada", "born_on": "2026-06-01"}'
+    # {"id":1} 201
     call POST /guardians '{"name": "Mae"}'
+    # {"id":1} 201
     call PUT /children/1/guardians/1
+    # 204
+
+Ann now has a token of her own, which is shown only once, and Mae may pick Ada up. Next Ann and Ada
+arrive. Ann is refused a break, since she's the only adult in the room, and then Mae takes Ada home.
+
     call POST /staff/2/arrival '{"room_id": 1}'
+    # {"id":1,"staff_id":2,"action":"arrival","room_id":1,"at":"…","recorded_by":1} 201
     call POST /children/1/arrival '{"room_id": 1}'
-    call POST /staff/2/break_start                    # 409: Ann is the only adult
+    # {"id":2,"child_id":1,"action":"arrival","room_id":1,"at":"…","recorded_by":1} 201
+    call POST /staff/2/break_start
+    # {"error":"Room 1 would be short of adults, with 0 of the 1 needed (…).","code":"short_of_adults"} 409
     call POST /children/1/pickup '{"guardian_id": 1}'
+    # {"id":3,"child_id":1,"action":"pickup","guardian_id":1,"at":"…","recorded_by":1} 201
+
+If that pickup was a mistake, the director voids its entry. The room's history then has Ada in it
+again.
+
     call POST /children/1/corrections '{"reason": "Ada is still here", "void": [3]}'
+    # {"id":1,"added":[],"shortages":[]} 201
     sleep 1; call GET "/rooms/1/history?at=$(date -u +%FT%TZ)"
+    # {"name":"Ducks",…"children":[{"id":1,"name":"Ada",…}],"adults":[{"id":2,"name":"Ann"}],…"status":"covered",…} 200
 
 ## Routes
 
@@ -93,8 +121,11 @@ This lets a neighbor pick Ada up today only:
 
     today=$(TZ=America/Chicago date +%F)
     call POST /guardians '{"name": "Ned"}'
+    # {"id":2} 201
     call PUT /children/1/guardians/2 "{\"last_day\": \"$today\"}"
-    call GET /children/1/guardians                    # Mae with a null last_day, and Ned with today
+    # 204
+    call GET /children/1/guardians
+    # {"items":[{"id":1,"name":"Mae","last_day":null},{"id":2,"name":"Ned","last_day":"…"}]} 200
 
 It lasts through that day in the center's time zone, and ends at the first moment of the next. From
 then on it's like a revoked one: a pickup at or after its end gets 409 `not_authorized`, even in a
@@ -109,10 +140,17 @@ or null `last_day`, it has no end. A malformed date or an unknown field gets 400
 
 ## Reports for an inspector
 
+These ask for today's three reports. The log has the room empty, then with Ann, and then with Ada
+too. No room has been short, so there are no lapses, and the attendance has one open visit for each
+of them.
+
     today=$(TZ=America/Chicago date +%F)
     call GET "/rooms/1/log?from=$today&to=$today"
-    call GET "/lapses?from=2026-12-01&to=2026-12-31"
+    # {"name":"Ducks",…"stretches":[{…"children":[],"adults":[],…},{…"children":[],"adults":[2],…},{…"children":[1],"adults":[2],…}]} 200
+    call GET "/lapses?from=$today&to=$today"
+    # {"start":"…","end":"…","lapses":[]} 200
     call GET "/attendance?from=$today&to=$today"
+    # {…"children":[{"id":1,"name":"Ada",…"left_at":null,…}],"staff":[{"id":2,"name":"Ann",…"left_at":null,…}]} 200
 
 `from` and `to` are days in the center's time zone, both included, and 31 at most. Each reply has the
 period's `start`, which is the first moment of `from`, and its `end`, which is the first moment after
@@ -154,13 +192,28 @@ they can then arrive afresh. Any other step of theirs gets `shift_over`. Childre
 
 ## A child who left without an authorized pickup
 
-The director records that afterward, by a correction whose reason tells how:
+The director records that afterward, by a correction whose reason tells how. Its `at` is when the
+child left, which here is a moment ago.
 
-    call POST /children/1/corrections '{"reason": "Her uncle took her", "add": [{"at": "TIME", "action": "unauthorized_exit"}]}'
+    left_at=$(date -u +%FT%TZ)
+    call POST /children/1/corrections '{"reason": "Her uncle took her", "add": [{"at": "'"$left_at"'", "action": "unauthorized_exit"}]}'
+    # {"id":2,"added":[{"id":4,"child_id":1,"action":"unauthorized_exit","at":"…","recorded_by":1,"added_in":2}],"shortages":[]} 201
 
 The entry has no route of its own, and authorizes nobody. It takes neither `room_id` nor
 `guardian_id` (400), and can only be a child's, from a room (409 `out_of_place`). From its moment the
 child is away, and may arrive again. It's listed under its own name, and can be voided like any other.
+
+## Running it in production
+
+Set DATABASE_URL as well as the two settings above. Set HOST, PORT and HOSTS (the names that it
+answers to) as needed. If DIRECTOR_TOKEN has under 16 bytes, or TIME_ZONE is missing or unknown, the
+program names that setting and exits with status 2.
+
+- Several copies can share one database. Kill a copy that stops answering `/healthz`, since each write
+  that it had begun holds up everyone else's for three seconds.
+- Keep every copy's clock right. The next section says what a wrong one does.
+- Stop older builds when you upgrade. One from before there were last days lists guardians whose last
+  day is over, and can no longer authorize anyone. It won't start again.
 
 ## Limits
 
@@ -193,6 +246,23 @@ child is away, and may arrive again. It's listed under its own name, and can be 
   weekday. With 600, `/lapses` fails too, and so can half a month. The reply says to ask for less.
 
 ## What's proved, and what isn't
+
+A proof shows that part of the program is right in every case. A test shows that only for the cases
+that it tries.
+
+**It's proved** that the desk approves no step which makes a room short of adults, going by the
+people, the ages and the ratio table that it has looked up. It's proved that only a correction can
+skip that check, and that an adult stops counting 14 hours after the arrival that was looked up.
+It's also proved that a room's lapses are exactly the times when its log doesn't show it covered.
+
+**It's only tested** that the desk looks up the right people, that a child leaves only with an
+authorized guardian, that requests which come together take turns, and that the history and the
+attendance are right. As a second guard, the database itself refuses a step that leaves a room
+short, a pickup by someone who isn't authorized, and a record of one person in two rooms.
+
+`stet prove --thorough` checks the proofs, and `stet test --thorough --scripts` runs the tests.
+
+### In detail
 
 The proofs cover the decisions below, given the facts that each is handed. **The work around a
 decision is only tested:** turning a request into steps, finding the facts in the database, saving
@@ -245,7 +315,7 @@ correction is refused if it fails this, or if it leaves an entry before the birt
 That `/lapses` and `/shortages` leave out no room is only tested. So are a report's period, the
 lapses' order and `seconds`, and all of the attendance.
 
-**Checked by the database on every write:**
+**Checked by the database on every write** (src/schema.sql and src/schema.stet):
 - A step leaves enough adults in each room that a child entered or an adult left. It counts from the
   saved entries, leaves out overdue adults, and trusts the service for the center's date. A step that
   an older build saved has none, so there a child may count as a day older. A correction's entries
@@ -279,3 +349,5 @@ lapses' order and `seconds`, and all of the attendance.
   authorizations from before there were last days have none.
 - Who may call each route, that a teacher can't learn a correction's reason, and that no token is
   stored.
+- The limits on names, reasons, bodies and pages, and that a bad setting stops the program.
+- That the migrations leave exactly the tables and rules that src/schema.sql and src/schema.stet show.
